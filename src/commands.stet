@@ -1,0 +1,28 @@
+// The printer's command language. Every byte that isn't part of a command is print data.
+import extra/multi_search
+
+pub table Command | sequence: Str {
+  end_job         | "\u{1b}END"
+  eject_page      | "\u{1b}PAGE"
+}
+
+// The most bytes that have to be read to understand one command.
+pub const max_size = Command.all.map(command => command.sequence.size).max() else 0
+
+// A command's sequence, and where it lies in the bytes that were searched.
+pub data Found { command: Command, start: Size, end: Size }
+
+const searcher = compile_searcher()
+
+fn compile_searcher() -> multi_search.Searcher {
+  sequences = Command.all.map(command => command.sequence.bytes)
+  multi_search.compile(sequences, :first, ignore_case: false) else panic("a sequence is empty")
+}
+
+// Returns the first whole sequence that starts at or after `from`.
+pub fn find(bytes: [u8], from: Size) -> Found? {
+  require from <= bytes.size
+
+  found = try searcher.find(bytes, from)
+  Found { command: Command.all[found.index], start: found.start, end: found.end }
+}

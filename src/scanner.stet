@@ -1,0 +1,77 @@
+// Works out where a capture's jobs lie, and how many pages each has. It looks at the capture one
+// window at a time, so a capture doesn't have to fit in memory.
+import ./commands
+
+// A job ends with its separator. The remainder is whatever follows the last job.
+pub type PieceKind = job | remainder
+pub data Piece { kind: PieceKind, start: Size, end: Size, pages: Size }
+
+pub fn Piece.size(self) -> Int { @end - @start }
+
+// How a capture divides up. The pieces are in order, and only the last can be a remainder.
+pub data Layout { pieces: List<Piece> }
+
+// A window has to hold any one command, or the scan couldn't get past it.
+pub type WindowSize = Size where it >= commands.max_size
+
+// Scans a capture of `size` bytes. `read_at` fills its buffer with the bytes from an offset.
+pub fn scan<E>(
+  size: Size,
+  window_size: WindowSize,
+  read_at: fn(Size, edit [u8]) fails E,
+) -> Layout {
+  var scanner = Scanner { size }
+  var buffer = List.filled(min(window_size, size), u8(0))
+  while scanner.position < size {
+    edit window = buffer[..min(window_size, size - scanner.position)]
+    read_at(scanner.position, edit window)
+    scanner.scan_window(window)
+  }
+
+  scanner.finish()
+}
+
+type Scanner {
+  size: Size,
+  position: Size = 0,  // Everything before this offset has been dealt with.
+  jobs: List<Piece> = [],
+  job_start: Size = 0,  // Where the job that hasn't ended yet begins.
+  pages: Size = 0,      // How many pages that job has so far.
+}
+
+// Deals with the commands in `window`, which holds the capture's bytes from `position` on.
+fn Scanner.scan_window(edit self, window: [u8]) {
+  base = @position
+
+  // A command that starts in the last few bytes may be cut off, so it's left for the next window.
+  is_last = base + window.size == @size
+  limit = if is_last { window.size } else { window.size - (commands.max_size - 1) }
+
+  while @position < base + limit {
+    found = commands.find(window, @position - base) else break
+    if found.start >= limit { break }
+
+    @position = base + found.end
+    match found.command {
+      :end_job => @end_job()
+      :eject_page => @pages += 1
+    }
+  }
+
+  @position = max(@position, base + limit)
+}
+
+fn Scanner.end_job(edit self) {
+  @jobs.push(Piece { kind: :job, start: @job_start, end: @position, pages: @pages })
+  @job_start = @position
+  @pages = 0
+}
+
+fn Scanner.finish(take self) -> Layout {
+  var pieces = take @jobs
+  if @job_start < @size {
+    pieces.push(Piece { kind: :remainder, start: @job_start, end: @size, pages: @pages })
+  }
+
+  Layout { pieces }
+}
