@@ -1,13 +1,19 @@
 // The printer's command language. Every byte that isn't part of a command is print data.
 import extra/multi_search
 
-pub table Command | sequence: Str {
-  end_job         | "\u{1b}END"
-  eject_page      | "\u{1b}PAGE"
+// A raster block's sequence is followed by the length of its image, as a big-endian u32, and then
+// by the image, whose bytes may be anything.
+pub const length_size = 4
+
+pub table Command | sequence: Str | operand_size: Size {
+  end_job         | "\u{1b}END"   | 0
+  eject_page      | "\u{1b}PAGE"  | 0
+  raster          | "\u{1b}IMG"   | length_size
 }
 
 // The most bytes that have to be read to understand one command.
-pub const max_size = Command.all.map(command => command.sequence.size).max() else 0
+pub const max_size =
+  Command.all.map(command => command.sequence.size + command.operand_size).max() else 0
 
 // A command's sequence, and where it lies in the bytes that were searched.
 pub data Found { command: Command, start: Size, end: Size }

@@ -3,6 +3,8 @@
 // Lists the jobs in a capture of the printer's stream.
 import cli
 import io
+import system
+import ./report
 import ./scanner { Layout }
 
 const window_size = 1 << 16
@@ -28,5 +30,6 @@ fn main() -> u8 {
     Console.print("{piece.kind.name} {piece.start} {piece.size()} {piece.pages}")
   }
 
-  0
+  overrun = layout.overrun else return 0
+  io.report(1, "splitjobs: {system.unquoted_line(report.describe_overrun(overrun))}")
 }

@@ -3,3 +3,7 @@
 
 pub const separator = "\u{1b}END"
 pub const eject = "\u{1b}PAGE"
+
+pub fn raster_header(length: u32) -> List<u8> { concat(["\u{1b}IMG", length.be_bytes()]) }
+
+pub fn raster(image: [u8]) -> List<u8> { concat([raster_header(u32(image.size)), image]) }

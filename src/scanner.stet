@@ -8,8 +8,11 @@ pub data Piece { kind: PieceKind, start: Size, end: Size, pages: Size }
 
 pub fn Piece.size(self) -> Int { @end - @start }
 
+// A raster block that runs past the end of the capture. `offset` is where its header starts.
+pub type Overrun = in_header(offset: Size) | in_image(offset: Size, declared: u32, available: Size)
+
 // How a capture divides up. The pieces are in order, and only the last can be a remainder.
-pub data Layout { pieces: List<Piece> }
+pub data Layout { pieces: List<Piece>, overrun: Overrun? }
 
 // A window has to hold any one command, or the scan couldn't get past it.
 pub type WindowSize = Size where it >= commands.max_size
@@ -37,6 +40,7 @@ type Scanner {
   jobs: List<Piece> = [],
   job_start: Size = 0,  // Where the job that hasn't ended yet begins.
   pages: Size = 0,      // How many pages that job has so far.
+  overrun: Overrun? = none,
 }
 
 // Deals with the commands in `window`, which holds the capture's bytes from `position` on.
@@ -55,6 +59,7 @@ fn Scanner.scan_window(edit self, window: [u8]) {
     match found.command {
       :end_job => @end_job()
       :eject_page => @pages += 1
+      :raster => @skip_raster(base + found.start, window.be32(found.end))
     }
   }
 
@@ -67,11 +72,28 @@ fn Scanner.end_job(edit self) {
   @pages = 0
 }
 
+// Moves from the end of a raster's sequence to the end of its image, which may be far beyond the
+// window. If the capture ends first, all the rest of it is inside the block. `length` is none if
+// the capture ends in the header.
+fn Scanner.skip_raster(edit self, offset: Size, length: u32?) {
+  declared = length else return @stop_at(:in_header(offset))
+  image_start = @position + commands.length_size
+  available = @size - image_start
+  if declared > available { return @stop_at(:in_image(offset, declared, available)) }
+
+  @position = image_start + declared
+}
+
+fn Scanner.stop_at(edit self, overrun: Overrun) {
+  @overrun = overrun
+  @position = @size
+}
+
 fn Scanner.finish(take self) -> Layout {
   var pieces = take @jobs
   if @job_start < @size {
     pieces.push(Piece { kind: :remainder, start: @job_start, end: @size, pages: @pages })
   }
 
-  Layout { pieces }
+  Layout { pieces, overrun: @overrun }
 }
