@@ -95,3 +95,85 @@ test "the largest image is skipped without being read" {
 
   expect layout == Layout { pieces: [job(0, image_end + 4, pages: 0)], overrun: none }
 }
+
+// The spec, read one byte at a time with the whole capture in hand.
+fn plain_layout(capture: [u8]) -> Layout {
+  var pieces = List<Piece>(), overrun: Overrun? = none
+  var at = 0, start = 0, pages = 0
+  while at < capture.size and overrun is none {
+    rest = capture[at..]
+    if rest.starts_with(separator) {
+      at += separator.size
+      pieces.push(job(start, at, pages))
+      (start, pages) = (at, 0)
+    } else if rest.starts_with(eject) {
+      at += eject.size
+      pages += 1
+    } else if not rest.starts_with("\u{1b}IMG") {
+      at += 1
+    } else if rest.size < 8 {
+      overrun = :in_header(at)
+    } else {
+      var length = 0
+      for byte in rest[4..8] { length = length * 256 + byte }
+      if 8 + length > rest.size { overrun = :in_image(at, u32(length), rest.size - 8) }
+      at += 8 + length
+    }
+  }
+
+  if start < capture.size { pieces.push(remainder(start, capture.size, pages)) }
+  Layout { pieces, overrun }
+}
+
+type SmallLength = u32 where it <= 20
+
+// Random bytes seldom spell a command, so captures are made of these. A header swallows whatever
+// comes after it, which may be part of another fragment.
+type Fragment = separator | eject | header(SmallLength) | raster_sequence | escape | byte(u8)
+
+fn capture_of(fragments: [Fragment]) -> List<u8> {
+  var capture = List<u8>()
+  for fragment in fragments {
+    match fragment {
+      :separator => capture.extend(separator)
+      :eject => capture.extend(eject)
+      :header(length) => capture.extend(raster_header(length))
+      :raster_sequence => capture.extend("\u{1b}IMG")
+      :escape => capture.push(0x1b)
+      :byte(byte) => capture.push(byte)
+    }
+  }
+
+  capture
+}
+
+test "matches the plain version" (fragments: List<Fragment>, slack: u8) {
+  capture = capture_of(fragments)
+  expect scan_bytes(capture, commands.max_size + slack) == plain_layout(capture)
+}
+
+test "matches the plain version on every short capture, cut off anywhere" {
+  choices: List<Fragment> = [:separator, :eject, :escape, :header(0), :header(3), :header(5)]
+  capture = capture_of([each(choices), each(choices), each(choices)])
+  for size in 0..=capture.size {
+    expect layout_of(capture[..size]) == plain_layout(capture[..size])
+  }
+}
+
+// This needs no second parser: the test knows the answer because it wrote the capture. Each job is
+// a list of pages, and each page is one image.
+test "whatever its images hold, each job gets the pages that were sent" (
+  jobs: List<List<List<Fragment>>>,
+  slack: u8,
+) {
+  var capture = List<u8>(), expected = List<Piece>()
+  for pages in jobs {
+    start = capture.size
+    for image in pages { capture.extend(concat([raster(capture_of(image)), eject])) }
+    capture.extend(separator)
+    expected.push(job(start, capture.size, pages.size))
+  }
+
+  expect scan_bytes(capture, commands.max_size + slack)
+    == Layout { pieces: expected, overrun: none }
+}
