@@ -1,35 +1,43 @@
-// splitjobs CAPTURE
+// splitjobs CAPTURE FOLDER
 //
-// Lists the jobs in a capture of the printer's stream.
+// Writes each job in a capture of the printer's stream to its own file, and prints a table of them.
 import cli
 import io
 import system
+import ./job_files
 import ./report
-import ./scanner { Layout }
 
-const window_size = 1 << 16
+const exit_damaged = 1
+const exit_not_split = 2
+const exit_table_lost = 3
 
-// Lists the jobs in a capture of the printer's stream.
-data Options { capture: cli.File }
+// Cuts a capture of the printer's stream into its jobs, and counts each job's pages.
+data Options {
+  capture: cli.File,  // the captured stream
+  folder: cli.File,   // a new or empty folder for the job files
+}
 
-Options is cli.Cli { capture as "CAPTURE" }
+Options is cli.Cli { capture as "CAPTURE", folder as "FOLDER" }
 
-fn scan_file(path: Path) -> Layout {
-  capture = io.open(path)
-  capture.fail_if_changed(() => {
-    scanner.scan(capture.size(), window_size, (at, edit window) => {
-      if capture.read_at(at, edit window) < window.size { fail capture.error(:changed) }
-    })
-  })
+fn complain(exit_code: u8, message: Str) -> u8 {
+  io.report(exit_code, "splitjobs: {system.unquoted_line(message)}")
 }
 
 fn main() -> u8 {
   options = cli.read<Options>("splitjobs") catch e { return cli.report(e) }
-  layout = scan_file(options.capture.path()) catch e { return io.report(2, "splitjobs: {e}") }
-  for piece in layout.pieces {
-    Console.print("{piece.kind.name} {piece.start} {piece.size()} {piece.pages}")
+  layout = job_files.split(options.capture.path(), options.folder.path()) catch e {
+    return io.report(exit_not_split, "splitjobs: {e}")
   }
 
-  overrun = layout.overrun else return 0
-  io.report(1, "splitjobs: {system.unquoted_line(report.describe_overrun(overrun))}")
+  // Damage is reported first, so that it isn't lost with the table, as after `| head`.
+  var exit_code: u8 = 0
+  if layout.overrun is some(overrun) {
+    exit_code = complain(exit_damaged, report.describe_overrun(overrun))
+  }
+
+  io.write_stdout(report.table_of(layout.pieces)) catch e {
+    return complain(exit_table_lost, "the files were written, but the table is incomplete: {e}")
+  }
+
+  exit_code
 }

@@ -1,6 +1,6 @@
 // These tests run the real main on a simulated machine.
-import server/scenarios { CommandResult, run_command, write_file }
-import ./samples { eject, raster_header, separator }
+import server/scenarios { CommandResult, read_file, run_command, start_command, write_file }
+import ./samples { eject, raster, raster_header, separator }
 
 // Runs a test's commands on a machine that has these bytes in the file "capture".
 fn with_capture(capture: [u8], scene: fn()) {
@@ -10,27 +10,65 @@ fn with_capture(capture: [u8], scene: fn()) {
   })
 }
 
-test "lists the jobs and the remainder" with scenarios {
-  with_capture(concat(["one", eject, separator, "two"]), () => {
-    expect run_command("capture") == CommandResult { stdout: "job 0 12 1\nremainder 12 3 0\n" }
+fn lines(texts: [Str]) -> Text { texts.join("\n") + "\n" }
+
+test "writes each job and the remainder to a file, and prints the table" with scenarios {
+  first = concat(["one", eject, separator])
+  second = concat([raster(concat([separator, eject])), eject, eject, separator])
+  with_capture(concat([first, second, "thr"]), () => {
+    expect run_command("capture jobs") == CommandResult {
+      stdout: lines([
+        "file           offset  bytes  pages",
+        "job-0001.prn        0     12      1",
+        "job-0002.prn       12     31      2",
+        "remainder.prn      43      3      0",
+      ]),
+    }
+
+    expect scenarios.read_file_bytes("jobs/job-0001.prn") == first
+    expect scenarios.read_file_bytes("jobs/job-0002.prn") == second
+    expect read_file("jobs/remainder.prn") == "thr"
+  })
+}
+
+test "a capture that ends with a separator has no remainder" with scenarios {
+  with_capture(separator, () => {
+    expect run_command("capture jobs") == CommandResult {
+      stdout: lines(["file          offset  bytes  pages", "job-0001.prn       0      4      0"]),
+    }
+
+    expect read_file("jobs/remainder.prn") is none
+  })
+}
+
+test "an empty capture gives an empty table" with scenarios {
+  with_capture("", () => {
+    expect run_command("capture jobs") == CommandResult { stdout: "file  offset  bytes  pages\n" }
   })
 }
 
 test "a raster that runs past the end is reported with its offset" with scenarios {
-  with_capture(concat([separator, "a", raster_header(100), eject, separator]), () => {
-    expect run_command("capture") == CommandResult {
+  damaged = concat(["a", raster_header(100), eject, separator])
+  with_capture(concat([separator, damaged]), () => {
+    expect run_command("capture jobs") == CommandResult {
       exit_code: 1,
-      stdout: "job 0 4 0\nremainder 4 18 0\n",
+      stdout: lines([
+        "file           offset  bytes  pages",
+        "job-0001.prn        0      4      0",
+        "remainder.prn       4     18      0",
+      ]),
       stderr: "splitjobs: the raster header at offset 5 declares 100 bytes, but the capture ends after 9\n",
     }
+
+    expect scenarios.read_file_bytes("jobs/remainder.prn") == damaged
   })
 }
 
 test "a raster header that's cut off is reported with its offset" with scenarios {
   with_capture(concat(["ab", raster_header(100)[..6]]), () => {
-    expect run_command("capture") == CommandResult {
+    expect run_command("capture jobs") == CommandResult {
       exit_code: 1,
-      stdout: "remainder 0 8 0\n",
+      stdout: lines(["file           offset  bytes  pages", "remainder.prn       0      8      0"]),
       stderr: "splitjobs: the capture ends inside the raster header at offset 2\n",
     }
   })
@@ -38,7 +76,17 @@ test "a raster header that's cut off is reported with its offset" with scenarios
 
 test "a missing capture is an error" with scenarios {
   with_capture("", () => {
-    expect run_command("x")
+    expect run_command("x jobs")
       == CommandResult { exit_code: 2, stderr: "splitjobs: \"x\": no such file or folder\n" }
+  })
+}
+
+test "damage is still reported when the table can't be printed" with scenarios {
+  with_capture(raster_header(1), () => {
+    process = start_command("capture jobs")
+    process.close_output()
+    expect process.wait_for_exit(1m) == 3
+    expect process.stderr().contains("the raster header at offset 0 declares 1 byte,")
+    expect scenarios.read_file_bytes("jobs/remainder.prn") == raster_header(1)
   })
 }

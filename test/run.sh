@@ -18,13 +18,34 @@ expect_text() {
   grep -qF -- "$2" "$1" || { echo "expected '$2' in $1, but got: $(cat "$1")"; exit 1; }
 }
 
-printf 'one\033PAGE\033END' > in
-echo 'job 0 12 1' > expected
-expect_exit 0 "$PROGRAM" in
+printf 'one\033PAGE\033ENDtwo\033IMG\0\0\0\4\033END\033PAGE\033PAGE\033ENDthr' > capture
+cat > expected <<'END'
+file           offset  bytes  pages
+job-0001.prn        0     12      1
+job-0002.prn       12     29      2
+remainder.prn      41      3      0
+END
+expect_exit 0 "$PROGRAM" capture jobs
 diff expected out
+cat jobs/* | cmp - capture
 
-expect_exit 2 "$PROGRAM" missing
-expect_text err 'no such file or folder'
+# An empty folder may be used, and a private capture gives private files.
+mkdir private
+chmod 600 capture
+expect_exit 0 "$PROGRAM" capture private
+ls -l private/job-0001.prn > listing
+expect_text listing '-rw-------'
+
+printf 'ab\033IMG\0\0\1\0abc' > damaged
+expect_exit 1 "$PROGRAM" damaged salvaged
+expect_text err 'at offset 2 declares 256 bytes'
+cmp salvaged/remainder.prn damaged
+
+# A pipe has no size, and mustn't be taken for an empty capture.
+mkfifo pipe
+expect_exit 2 "$PROGRAM" pipe from-pipe
+expect_text err "it's a pipe"
+test ! -e from-pipe
 
 expect_exit 0 "$PROGRAM" --help
 expect_text out usage
