@@ -1,4 +1,5 @@
 // These tests run the real main on a simulated machine.
+import sim
 import server/scenarios { CommandResult, read_file, run_command, start_command, write_file }
 import ./samples { eject, raster, raster_header, separator }
 
@@ -88,5 +89,56 @@ test "damage is still reported when the table can't be printed" with scenarios {
     expect process.wait_for_exit(1m) == 3
     expect process.stderr().contains("the raster header at offset 0 declares 1 byte,")
     expect scenarios.read_file_bytes("jobs/remainder.prn") == raster_header(1)
+  })
+}
+
+const two_jobs = concat(["one", eject, separator, "two", separator, "thr"])
+
+test "an earlier run's files and the capture are never replaced" with scenarios {
+  with_capture(two_jobs, () => {
+    write_file("jobs/job-0001.prn", "earlier")
+    taken = each("jobs", "capture")
+    expect run_command("capture {taken}")
+      == CommandResult { exit_code: 2, stderr: "splitjobs: \"{taken}\": it already exists\n" }
+    expect read_file("jobs/job-0001.prn") == "earlier"
+    expect read_file("jobs/job-0002.prn") is none
+    expect scenarios.read_file_bytes("capture") == two_jobs
+  })
+}
+
+test "whatever fails, the folder is whole or isn't there" with scenarios {
+  with_capture(two_jobs, () => scenarios.check_all_or_nothing("capture jobs"))
+}
+
+test "two runs into one folder act as if one ran after the other" with scenarios {
+  with_capture(two_jobs, () => {
+    write_file("other", concat(["other", separator]))
+    scenarios.check_concurrent("capture jobs", "other jobs", busy: ["busy"])
+  })
+}
+
+test "a capture that changes during a run is split as it was, as it is, or not at all"
+    with scenarios {
+  with_capture(concat(["old", separator]), () => {
+    changed = each(concat([separator]), concat(["much longer", separator]))
+    operation = each(1..=120)
+    (run, change) = sim.pause_at_file_operation(
+      operation,
+      1m,
+      () => run_command("capture jobs"),
+      _ => write_file("capture", changed),
+    )
+
+    if operation == 120 { expect change is none }  // So no operation was left out.
+
+    job = scenarios.read_file_bytes("jobs/job-0001.prn")
+    if run.exit_code == 0 {
+      expect job == concat(["old", separator]) or job == changed
+    } else {
+      expect run.exit_code == 2 and run.stdout == "" and job is none
+      expect run.stderr.contains("changed")
+    }
+
+    expect read_file("jobs/remainder.prn") is none
   })
 }
