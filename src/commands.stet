@@ -28,7 +28,12 @@ fn compile_searcher() -> multi_search.Searcher {
 // Returns the first whole sequence that starts at or after `from`.
 pub fn find(bytes: [u8], from: Size) -> Found? {
   require from <= bytes.size
+  claim if result is some(found) {
+    from <= found.start and found.end == found.start + found.command.sequence.size <= bytes.size
+  }
 
   found = try searcher.find(bytes, from)
-  Found { command: Command.all[found.index], start: found.start, end: found.end }
+  command = Command.all.get(found.index) else panic("a match is of one of the sequences")
+  if found.end - found.start != command.sequence.size { panic("a match is a whole sequence") }
+  Found { command, start: found.start, end: found.end }
 }

@@ -1,6 +1,8 @@
 // splitjobs CAPTURE FOLDER
 //
 // Writes each job in a capture of the printer's stream to its own file, and prints a table of them.
+must only panic explicitly
+
 import cli
 import io
 import system
