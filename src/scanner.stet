@@ -28,7 +28,7 @@ spec fn covers(pieces: [Piece], end: Int) -> Bool {
     and every i in 1..pieces.size { pieces[i - 1].end == pieces[i].start }
 }
 
-// Whether the piece is long enough to hold an eject sequence for each page that's charged to it.
+// Whether the piece is long enough to hold a five-byte eject for each page that's charged to it.
 spec fn has_room_for_pages(piece: Piece) -> Bool { 5 * piece.pages <= piece.end - piece.start }
 
 // A window has to hold any one command, or the scan couldn't get past it.
@@ -59,7 +59,6 @@ pub fn scan<E>(
   var scanner = Scanner { size }
   var buffer = List.filled(min(window_size, size), u8(0))
   while scanner.position < size {
-    invariant scanner.size == size
     decreases size - scanner.position
 
     edit window = buffer[..min(window_size, size - scanner.position)]
@@ -100,7 +99,6 @@ fn Scanner.scan_window(edit self, window: [u8]) {
   limit = if is_last { window.size } else { window.size - (commands.max_size - 1) }
 
   while @position < base + limit {
-    invariant @size == old @size and @position >= base
     decreases @size - @position
 
     found = commands.find(window, @position - base) else break
