@@ -18,8 +18,8 @@ pub fn describe_overrun(overrun: Overrun) -> Text {
   match overrun {
     :in_header(offset) => "the capture ends inside the raster header at offset {offset}"
     :in_image(offset, declared, available) => {
-      length = Int(declared).with_noun("byte", "bytes")
-      "the raster header at offset {offset} declares {length}, but the capture ends after {available}"
+      unit = if declared == 1 { "byte" } else { "bytes" }
+      "the raster header at offset {offset} declares {declared} {unit}, but the capture ends after {available}"
     }
   }
 }
