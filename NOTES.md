@@ -17,3 +17,18 @@
 5. A run never changes the capture or an earlier run's files, and never leaves a folder that looks
    complete and isn't.
 6. No capture, however damaged, crashes the tool or makes it hang.
+
+## Other rules
+- Offsets count from 0.
+- A separator with nothing before it is a job with no pages.
+- The remainder's row counts the ejects in it, up to a damaged raster header if there is one.
+- A capture that ends inside a raster header's length is reported as damaged. One that ends inside a
+  sequence isn't, since those bytes are only print data.
+- Job numbers have four digits, or all have more if the table has over 9,999 rows.
+- An empty capture gives an empty folder, and a table with only its heading.
+- The capture has to be a regular file, and not a pipe. If it changes during the run, as when the
+  queue is still adding to it, nothing is saved and the exit code is 2.
+- FOLDER's parent has to exist, and FOLDER can't be `.` or a link. An empty FOLDER is replaced by a
+  new one.
+- If only its owner can read the capture, the same goes for the job files.
+- A killed run may leave `.partial-tree-of-FOLDER` beside FOLDER. The next run into FOLDER removes it.
