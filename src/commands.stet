@@ -28,12 +28,17 @@ fn compile_searcher() -> multi_search.Searcher {
 // Returns the first whole sequence that starts at or after `from`.
 pub fn find(bytes: [u8], from: Size) -> Found? {
   require from <= bytes.size
+  claim never panics
   claim if result is some(found) {
     from <= found.start and found.end == found.start + found.command.sequence.size <= bytes.size
   }
 
+  // What's found is really there, and no sequence is passed over on the way to it.
+  claim if result is some(found) { appears_at(bytes, found.command.sequence, found.start) }
+  claim every at in from..(result?.start else bytes.size) {
+    every command: Command { not appears_at(bytes, command.sequence, at) }
+  }
+
   found = try searcher.find(bytes, from)
-  command = Command.all.get(found.index) else panic("a match is of one of the sequences")
-  if found.end - found.start != command.sequence.size { panic("a match is a whole sequence") }
-  Found { command, start: found.start, end: found.end }
+  Found { command: Command.all[found.index], start: found.start, end: found.end }
 }
