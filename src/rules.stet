@@ -71,3 +71,17 @@ pub spec fn is_print_data(capture: [u8], from: Int, to: Int) -> Bool {
       and not appears_at(capture, raster_sequence(), at)
   }
 }
+
+// Nobody is charged for what an image holds, however the pieces fall.
+pub proof fn no_block_adds_a_page(capture: [u8], header: Int, from: Int, to: Int) {
+  spec block_end = block_end(capture, header)
+
+  require is_header(capture, header), from <= header, block_end <= to
+
+  claim pages_between(capture, from, to)
+    == pages_between(capture, from, header) + pages_between(capture, block_end, to)
+
+  block_hides_its_bytes(capture, header, block_end)
+  pages_add_up(capture, from, header, to)
+  pages_add_up(capture, header, block_end, to)
+}

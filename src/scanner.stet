@@ -67,6 +67,29 @@ pub spec fn Layout.is_right_for(self, capture: [u8]) -> Bool {
     and reports_damage(@overrun, capture, capture.size)
 }
 
+// The harm that a right layout rules out: a file that holds only part of a customer's image, or
+// damage that the operator isn't told about.
+pub proof fn no_block_is_cut_or_unreported(layout: Layout, capture: [u8], header: Int) {
+  require layout.is_right_for(capture), rules.is_header(capture, header)
+
+  spec block_end = rules.block_end(capture, header)
+  claim every piece in layout.pieces {
+    if piece.kind is :job { piece.end <= header or block_end <= piece.end - 4 }
+  }
+
+  claim (block_end > capture.size)
+    == (layout.overrun is some(overrun) and overrun.offset() == header)
+
+  rules.block_hides_its_bytes(capture, header, block_end)
+  if layout.overrun is some(overrun) {
+    rules.block_hides_its_bytes(
+      capture,
+      overrun.offset(),
+      rules.block_end(capture, overrun.offset()),
+    )
+  }
+}
+
 // A window has to hold any one command, or the scan couldn't get past it.
 pub type WindowSize = Size where it >= commands.max_size
 
@@ -76,6 +99,8 @@ pub fn scan<E>(
   window_size: WindowSize,
   read_at: fn(Size, edit [u8]) fails E,
 ) -> Layout {
+  claim never panics
+  claim succeeds or read_window failed _  // No capture is refused for what it holds.
   claim if succeeds { covers(result.pieces, size) }
   claim if succeeds {
     every i in 0..result.pieces.size - 1 { result.pieces[i].kind is :job }
@@ -160,6 +185,7 @@ fn Scanner.scan_window(edit self, window: [u8]) {
   require @position < @size and @position + window.size <= @size
   require @position + window.size == @size or window.size >= commands.max_size
   claim terminates
+  claim never panics
   claim @size == old @size and @position > old @position
   claim every capture: List<u8> {
     if (old self).is_right_for(capture) and appears_at(capture, window, old @position) {
