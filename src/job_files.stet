@@ -12,6 +12,10 @@ const min_digits = 4
 // Creates `folder` with a file for each piece of the capture, and returns how it was divided. The
 // folder appears whole or not at all, and never replaces one that has anything in it.
 pub fn split(capture_path: Path, folder: Path) -> Layout {
+  claim every contents: List<u8> {
+    if succeeds and io.holds(capture_path.display(), contents) { result.is_right_for(contents) }
+  }
+
   capture = io.open(capture_path)
   metadata = file_details.metadata_of(capture)
   if metadata.kind is not :file { fail capture.error(:not_file) }
@@ -28,9 +32,7 @@ pub fn split(capture_path: Path, folder: Path) -> Layout {
     // The capture is read twice. This check is inside the save, so that nothing is saved if the
     // bytes that were copied may not be the ones that were scanned.
     layout = capture.fail_if_changed(() => {
-      scanned = scanner.scan(capture.size(), scan_window_size, (at, edit window) => {
-        read_exactly(capture, at, edit window)
-      })
+      scanned = scan_file(capture)
 
       copy_pieces(capture, scanned.pieces, metadata.mode, edit tree)
       scanned
@@ -38,6 +40,21 @@ pub fn split(capture_path: Path, folder: Path) -> Layout {
   })
 
   layout else panic("a save that succeeds has called its function")
+}
+
+fn scan_file(capture: io.File) -> Layout {
+  claim never uses files except [files.read]
+  claim every contents: List<u8> {
+    if io.holds(capture.name, contents) { scanner.windows_came_from(contents) }
+  }
+
+  claim every contents: List<u8> {
+    if succeeds and io.holds(capture.name, contents) { result.is_right_for(contents) }
+  }
+
+  scanner.scan(capture.size(), scan_window_size, (at, edit window) => {
+    read_exactly(capture, at, edit window)
+  })
 }
 
 // Every number has the same width, and "remainder" comes after "job", so sorting the names puts the
@@ -66,5 +83,11 @@ fn copy_pieces(capture: io.File, pieces: [Piece], mode: Int, edit tree: file_tre
 }
 
 fn read_exactly(capture: io.File, at: Size, edit into: [u8]) {
+  claim every contents: List<u8> {
+    if succeeds and io.holds(capture.name, contents) and into.size > 0 {
+      appears_at(contents, into, at)
+    }
+  }
+
   if capture.read_at(at, edit into) < into.size { fail capture.error(:changed) }
 }
