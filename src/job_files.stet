@@ -1,6 +1,6 @@
 // Writes each piece of a capture to a file of its own.
 import file_details
-import file_trees
+import file_trees { TreeWriter }
 import io
 import system
 import ./scanner { Layout, Piece }
@@ -14,6 +14,18 @@ const min_digits = 4
 pub fn split(capture_path: Path, folder: Path) -> Layout {
   claim every contents: List<u8> {
     if succeeds and io.holds(capture_path.display(), contents) { result.is_right_for(contents) }
+  }
+
+  // Each file is given its piece's bytes, so that joining them gives back the capture.
+  claim copy_pieces.calls.size <= 1
+  claim every contents: List<u8> {
+    if succeeds and io.holds(capture_path.display(), contents) {
+      any copy_pieces(_, pieces, _, _) returned files {
+        pieces == result.pieces
+          and are_copies(files, pieces, contents)
+          and joined(files) == contents
+      }
+    }
   }
 
   capture = io.open(capture_path)
@@ -33,8 +45,7 @@ pub fn split(capture_path: Path, folder: Path) -> Layout {
     // bytes that were copied may not be the ones that were scanned.
     layout = capture.fail_if_changed(() => {
       scanned = scan_file(capture)
-
-      copy_pieces(capture, scanned.pieces, metadata.mode, edit tree)
+      _ = copy_pieces(capture, scanned.pieces, metadata.mode, edit tree)
       scanned
     })
   })
@@ -68,18 +79,108 @@ pub fn file_name(pieces: [Piece], index: Size) -> Text {
   }
 }
 
-// `mode` is the capture's, so that the files are private if it is.
-fn copy_pieces(capture: io.File, pieces: [Piece], mode: Int, edit tree: file_trees.TreeWriter) {
-  var buffer = List.filled(copy_buffer_size, u8(0))
-  for index, piece in pieces {
-    tree.add_file(file_name(pieces, index), mode, add => {
-      for at in piece.start..piece.end by copy_buffer_size {
-        edit chunk = buffer[..min(copy_buffer_size, piece.end - at)]
-        read_exactly(capture, at, edit chunk)
-        add(chunk)
-      }
-    })
+// Whether there's a file for each piece, with just that piece's bytes.
+spec fn are_copies(files: [List<u8>], pieces: [Piece], contents: [u8]) -> Bool {
+  files.size == pieces.size and every i, piece in pieces {
+    piece.end <= contents.size and files[i] == contents[piece.start..piece.end]
   }
+}
+
+spec fn joined(files: [List<u8>]) -> [u8] { files.flat_map(bytes => bytes) }
+
+proof fn copies_join_up(files: [List<u8>], pieces: [Piece], contents: [u8], end: Int) {
+  require are_copies(files, pieces, contents), scanner.covers(pieces, end)
+  claim joined(files) == contents[..end]
+
+  if pieces.last() is some(last) {
+    copies_join_up(files[..files.size - 1], pieces[..pieces.size - 1], contents, last.start)
+  }
+}
+
+// Adds a file for each piece, and returns for proofs the bytes that each was given. `mode` is the
+// capture's, so that the files are private if it is.
+fn copy_pieces(
+  capture: io.File,
+  pieces: [Piece],
+  mode: Int,
+  edit tree: TreeWriter,
+) -> ProofOnly<List<List<u8>>> {
+  // The files are added in order, under the names that the table gives them.
+  claim if succeeds { TreeWriter.add_file.calls.size == pieces.size }
+  claim before TreeWriter.add_file(_, name, _, _) {
+    TreeWriter.add_file.calls.size < pieces.size
+      and name == file_name(pieces, TreeWriter.add_file.calls.size)
+  }
+
+  claim every contents: List<u8> {
+    if succeeds and io.holds(capture.name, contents) { are_copies(result, pieces, contents) }
+  }
+
+  claim every contents: List<u8> {
+    if succeeds and io.holds(capture.name, contents) and scanner.covers(pieces, contents.size) {
+      joined(result) == contents
+    }
+  } by {
+    copies_join_up(result, pieces, contents, contents.size)
+  }
+
+  var buffer = List.filled(copy_buffer_size, u8(0))
+  var files: ProofOnly<List<List<u8>>> = proof_only([])
+  for index, piece in pieces {
+    invariant TreeWriter.add_file.calls.size == index
+    invariant every contents: List<u8> {
+      if io.holds(capture.name, contents) { are_copies(files, pieces[..index], contents) }
+    }
+
+    var written: ProofOnly<List<u8>> = proof_only([])
+    tree.add_file(file_name(pieces, index), mode, add => {
+      copy_piece(capture, piece, edit buffer, add, edit written)
+    })
+
+    files = proof_only(files + [written])
+  }
+
+  files
+}
+
+// Passes the piece's bytes to `add`, a buffer at a time.
+fn copy_piece<E>(
+  capture: io.File,
+  piece: Piece,
+  edit buffer: [u8],
+  add: fn([u8]) fails E,
+  edit written: ProofOnly<List<u8>>,
+) {
+  require buffer.size > 0
+  claim every contents: List<u8> {
+    if succeeds and io.holds(capture.name, contents) {
+      piece.end <= contents.size and written == old written + contents[piece.start..piece.end]
+    }
+  }
+
+  var at = piece.start
+  while at < piece.end {
+    decreases piece.end - at
+    invariant piece.start <= at <= piece.end
+    invariant every contents: List<u8> {
+      if io.holds(capture.name, contents) {
+        (at == piece.start and written == old written)
+          or (at <= contents.size and written == old written + contents[piece.start..at])
+      }
+    }
+
+    edit chunk = buffer[..min(buffer.size, piece.end - at)]
+    read_exactly(capture, at, edit chunk)
+    add_chunk(chunk, add, edit written)
+    at += chunk.size
+  }
+}
+
+// A claim can't name the calls of a function parameter, so `add` is only called through this, which
+// records in `written` what it was given. The proofs wouldn't see a call that went round it.
+fn add_chunk<E>(chunk: [u8], add: fn([u8]) fails E, edit written: ProofOnly<List<u8>>) {
+  add(chunk)
+  written = proof_only(written + chunk)
 }
 
 fn read_exactly(capture: io.File, at: Size, edit into: [u8]) {

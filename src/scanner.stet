@@ -22,7 +22,7 @@ spec fn Overrun.offset(self) -> Int {
 pub data Layout { pieces: List<Piece>, overrun: Overrun? }
 
 // Whether every byte before `end` is in exactly one of the pieces, and they're in order.
-spec fn covers(pieces: [Piece], end: Int) -> Bool {
+pub spec fn covers(pieces: [Piece], end: Int) -> Bool {
   if pieces.is_empty() { return end == 0 }
   pieces[0].start == 0
     and pieces[pieces.size - 1].end == end
