@@ -1,8 +1,8 @@
 // Writes each piece of a capture to a file of its own.
-import file_details
 import file_trees { TreeWriter }
 import io
 import system
+import ./changes
 import ./scanner { Layout, Piece }
 
 const scan_window_size = 1 << 16
@@ -29,7 +29,7 @@ pub fn split(capture_path: Path, folder: Path) -> Layout {
   }
 
   capture = io.open(capture_path)
-  metadata = file_details.metadata_of(capture)
+  metadata = changes.settled_metadata(capture)
   if metadata.kind is not :file { fail capture.error(:not_file) }
 
   options = system.TreeOptions {
@@ -41,13 +41,13 @@ pub fn split(capture_path: Path, folder: Path) -> Layout {
 
   var layout: Layout? = none
   file_trees.save_tree_with(folder, options, (edit tree) => {
+    scanned = scan_file(capture)
+    _ = copy_pieces(capture, scanned.pieces, metadata.mode, edit tree)
+
     // The capture is read twice. This check is inside the save, so that nothing is saved if the
     // bytes that were copied may not be the ones that were scanned.
-    layout = capture.fail_if_changed(() => {
-      scanned = scan_file(capture)
-      _ = copy_pieces(capture, scanned.pieces, metadata.mode, edit tree)
-      scanned
-    })
+    changes.fail_if_changed(capture, since: metadata)
+    layout = scanned
   })
 
   layout else panic("a save that succeeds has called its function")

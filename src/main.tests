@@ -1,4 +1,6 @@
 // These tests run the real main on a simulated machine.
+import file_details
+import io
 import sim
 import server/scenarios { CommandResult, read_file, run_command, start_command, write_file }
 import ./samples { eject, raster, raster_header, separator }
@@ -140,5 +142,49 @@ test "a capture that changes during a run is split as it was, as it is, or not a
     }
 
     expect read_file("jobs/remainder.prn") is none
+  })
+}
+
+// Writes over the start of the capture, and may then put its time back, as `cp -p` does.
+fn overwrite_capture(bytes: [u8], keeps_time: Bool) {
+  scenarios.main_host().run_function(() => {
+    {
+      file = io.open_to_write("capture")
+      metadata = file_details.metadata_of(file)
+      file.write_at(0, bytes)
+      if keeps_time { file_details.set_metadata(file, modified: metadata.modified) }
+    } catch e {
+      panic("couldn't change the capture: {e}")
+    }
+  })
+}
+
+test "a capture that changes but keeps its size is never cut at the old offsets" with scenarios {
+  old_files = [concat(["old", separator]), concat(["more", eject])]
+  new_files = [concat([separator]), concat([eject, "changed"])]
+  with_capture(old_files[0] + old_files[1], () => {
+    // A change to a capture that was only just written may fall in the same tick of the disk's
+    // clock.
+    (age, keeps_time) = each((0s, false), (1h, false), (1h, true))
+    scenarios.wait(age)
+    operation = each(1..=120)
+    (run, change) = sim.pause_at_file_operation(
+      operation,
+      1m,
+      () => run_command("capture jobs"),
+      _ => overwrite_capture(new_files[0] + new_files[1], keeps_time),
+    )
+
+    if operation == 120 { expect change is none }  // So no operation was left out.
+
+    saved = ["jobs/job-0001.prn", "jobs/remainder.prn"].filter_map(
+      name => scenarios.read_file_bytes(name)
+    )
+    if run.exit_code == 0 {
+      expect saved == old_files or saved == new_files
+    } else {
+      expect change is not none and saved.is_empty()
+      expect run.exit_code == 2 and run.stdout == "" and run.stderr.contains("changed")
+    }
   })
 }

@@ -1,0 +1,36 @@
+// Notices a change to the capture while it's being read, by its size and its times.
+import file_details
+import io
+import system { FileTime }
+import tasks
+import unix { Metadata }
+
+// A disk's clock moves in ticks, which are at most 10 ms on most, and this allows for two. On one
+// that keeps only whole seconds, such as FAT, they may be 2 s.
+const fine_tick = 20ms
+const coarse_tick = 2s + fine_tick
+
+// Returns the file's metadata, once any later change is sure to differ from it. Two writes in one
+// tick get the same time, so a file that was only just written has to wait for the next tick.
+pub fn settled_metadata(file: io.File) -> Metadata {
+  metadata = file_details.metadata_of(file)
+  wait = time_to_settle(metadata.changed, Clock.now())
+  if wait > 0s and tasks.sleep(wait) is not :woke { fail file.error(:canceled) }
+  metadata
+}
+
+fn time_to_settle(changed: FileTime, now: Moment) -> Duration {
+  claim 0s <= result <= coarse_tick  // A time far in the future can't hold up a run.
+
+  tick = if changed.subsecond_nanos == 0 { coarse_tick } else { fine_tick }
+  age = now - changed.moment()
+  if age <= 0s { tick } else if age < tick { tick - age } else { 0s }
+}
+
+// A program can put `modified` back, as `cp -p` does, but not `changed`.
+pub fn fail_if_changed(file: io.File, since: Metadata) {
+  now = file_details.metadata_of(file)
+  if (now.size, now.modified, now.changed) != (since.size, since.modified, since.changed) {
+    fail file.error(:changed)
+  }
+}
