@@ -1,4 +1,6 @@
 // Writes each piece of a capture to a file of its own.
+part proofs/job_files
+
 import file_trees { TreeWriter }
 import io
 import system
@@ -72,11 +74,28 @@ fn scan_file(capture: io.File) -> Layout {
 // files in the capture's order.
 pub fn file_name(pieces: [Piece], index: Size) -> Text {
   require index < pieces.size
+  claim result == match pieces[index].kind {
+    :job => job_name(index + 1, max(4, signed_decimal(pieces.size).size))
+    :remainder => "remainder.prn".bytes
+  }
 
   match pieces[index].kind {
     :job => "job-{(index + 1).zero_pad(max("{pieces.size}".size, min_digits))}.prn"
     :remainder => "remainder.prn"
   }
+}
+
+spec fn job_name(number: Int, width: Int) -> [u8] { "job-" + zero_padded(number, width) + ".prn" }
+
+// However many jobs there are, `cat FOLDER/*` joins the files in the right order. Only the last
+// piece can be a remainder.
+pub proof fn names_sort_in_order(pieces: [Piece], earlier: Size, later: Size) {
+  require earlier < later < pieces.size, pieces[earlier].kind is :job
+  claim file_name(pieces, earlier) < file_name(pieces, later)
+
+  spec width = max(4, signed_decimal(pieces.size).size)
+  digits_never_shrink(later + 1, pieces.size)
+  job_names_sort(earlier + 1, later + 1, width)
 }
 
 // Whether there's a file for each piece, with just that piece's bytes.
@@ -87,15 +106,6 @@ spec fn are_copies(files: [List<u8>], pieces: [Piece], contents: [u8]) -> Bool {
 }
 
 spec fn joined(files: [List<u8>]) -> [u8] { files.flat_map(bytes => bytes) }
-
-proof fn copies_join_up(files: [List<u8>], pieces: [Piece], contents: [u8], end: Int) {
-  require are_copies(files, pieces, contents), scanner.covers(pieces, end)
-  claim joined(files) == contents[..end]
-
-  if pieces.last() is some(last) {
-    copies_join_up(files[..files.size - 1], pieces[..pieces.size - 1], contents, last.start)
-  }
-}
 
 // Adds a file for each piece, and returns for proofs the bytes that each was given. `mode` is the
 // capture's, so that the files are private if it is.
