@@ -19,6 +19,7 @@ pub fn split(capture_path: Path, folder: Path) -> Layout {
   }
 
   // Each file is given its piece's bytes, so that joining them gives back the capture.
+  claim never uses TreeWriter.add_file except [copy_pieces]
   claim copy_pieces.calls.size <= 1
   claim every contents: List<u8> {
     if succeeds and io.holds(capture_path.display(), contents) {

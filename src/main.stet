@@ -4,6 +4,7 @@
 must only panic explicitly
 
 import cli
+import file_trees
 import io
 import system
 import ./job_files
@@ -12,6 +13,15 @@ import ./report
 const exit_damaged = 1
 const exit_not_split = 2
 const exit_table_lost = 3
+
+// All that a run ever writes is a new folder, so it can't touch the capture or earlier files.
+claim never uses files except [
+  files.read,
+  file_trees.save_tree_with,
+  file_trees.TreeWriter.add_file,
+]
+
+claim before file_trees.save_tree_with(_, options, _) { not options.replace_target }
 
 // Cuts a capture of the printer's stream into its jobs, and counts each job's pages.
 data Options {
@@ -26,6 +36,20 @@ fn complain(exit_code: u8, message: Str) -> u8 {
 }
 
 fn main() -> u8 {
+  // A damaged capture never gets exit code 0, and a sound one never gets 1.
+  claim every job_files.split(_, _) returned layout {
+    result == 3 or result == if layout.overrun is none { 0 } else { 1 }
+  }
+
+  claim every job_files.split(_, _) failed _ { result == 2 }
+
+  // The damage is reported, even if the table then can't be printed.
+  claim after job_files.split(_, _) returned layout {
+    layout.overrun is none or any report.describe_overrun(overrun) returned message {
+      layout.overrun == overrun and complain(1, message) called
+    }
+  }
+
   options = cli.read<Options>("splitjobs") catch e { return cli.report(e) }
   layout = job_files.split(options.capture.path(), options.folder.path()) catch e {
     return io.report(exit_not_split, "splitjobs: {e}")
