@@ -188,3 +188,47 @@ test "a capture that changes but keeps its size is never cut at the old offsets"
     }
   })
 }
+
+// What follows a capture's last job.
+type Ending = nothing | pages(u8) | short_image(pages: u8, missing: u8)
+
+// Each job is a list of pages, and each page is one image.
+type Jobs = List<List<List<u8>>> where it.size <= 6
+
+// The proofs stop where the bytes are handed to the library and the numbers to the table, so this
+// looks at what comes out of both. The test knows the answer because it wrote the capture.
+test "the files, the table and the message are what was sent" (jobs: Jobs, ending: Ending)
+    with scenarios {
+  var files = List<(Text, List<u8>, Int)>()
+  for index, images in jobs {
+    pages = images.flat_map(image => concat([raster(concat([separator, image, eject])), eject]))
+    files.push(("job-000{index + 1}.prn", concat([pages, separator]), images.size))
+  }
+
+  var stderr = ""
+  match ending {
+    :nothing => {}
+    :pages(count) => files.push(("remainder.prn", concat([eject.repeat(count), "x"]), Int(count)))
+    :short_image(count, missing) => {
+      offset = files.sum(file => file.1.size) + eject.size * count
+      declared = u32(missing) + 10
+      bytes = concat([eject.repeat(count), raster_header(declared), eject, separator])
+      files.push(("remainder.prn", bytes, Int(count)))
+      stderr = "splitjobs: the raster header at offset {offset} declares {declared} bytes, but the capture ends after 9\n"
+    }
+  }
+
+  with_capture(files.flat_map(file => file.1), () => {
+    run = run_command("capture jobs")
+    expect run.stderr == stderr and run.exit_code == if stderr == "" { 0 } else { 1 }
+
+    rows = run.stdout.lines()
+    expect rows.size == 1 + files.size
+    var offset = 0
+    for index, (name, bytes, pages) in files {
+      expect rows[1 + index].words().list().join(" ") == "{name} {offset} {bytes.size} {pages}"
+      expect scenarios.read_file_bytes("jobs/{name}") == bytes
+      offset += bytes.size
+    }
+  })
+}
