@@ -139,6 +139,8 @@ fn copy_pieces(
   var files: ProofOnly<List<List<u8>>> = proof_only([])
   for index, piece in pieces {
     invariant TreeWriter.add_file.calls.size == index
+
+    // The pieces so far have their files.
     invariant every contents: List<u8> {
       if io.holds(capture.name, contents) { are_copies(files, pieces[..index], contents) }
     }
@@ -172,7 +174,6 @@ fn copy_piece<E>(
   var at = piece.start
   while at < piece.end {
     decreases piece.end - at
-    invariant piece.start <= at <= piece.end
     invariant every contents: List<u8> {
       if io.holds(capture.name, contents) {
         (at == piece.start and written == old written)

@@ -254,7 +254,6 @@ fn Scanner.skip_print_data(edit self, end: Size) {
     }
   } by {
     rules.stays_outside_blocks(capture, old @position, end)
-    rules.pages_add_up(capture, @job_start, old @position, end)
   }
 
   @position = end

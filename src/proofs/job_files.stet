@@ -39,9 +39,6 @@ proof fn job_names_sort(small: Int, large: Int, width: Int) {
   digits_never_shrink(small, large)
   number_reads_back(small, width)
   number_reads_back(large, width)
-  prove value_of_digits(a, 10) == small and value_of_digits(b, 10) == large
   digits_sort_by_value(a, b)
   big_endian_order(a, b)
-  less_before(a + ".prn", b + ".prn", width)
-  less_past(job_name(small, width), job_name(large, width), 4)
 }

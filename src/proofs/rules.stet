@@ -34,6 +34,7 @@ pub proof fn print_data_in_window(capture: [u8], window: [u8], base: Int, from: 
   require is_print_data(window, from, to)
   claim is_print_data(capture, base + from, base + to)
 
+  // The window has room for each sequence, since the longest has five bytes.
   prove every at in base + from..base + to {
     not appears_at(capture, separator(), at)
       and not appears_at(capture, eject(), at)
