@@ -246,7 +246,7 @@ fn Scanner.scan_window(edit self, window: [u8]) {
 
 // Moves to `end`, over bytes where no sequence starts.
 fn Scanner.skip_print_data(edit self, end: Size) {
-  require @overrun is none and @position <= end <= @size
+  proved require @overrun is none and @position <= end <= @size
   claim self == Scanner { ..old self, position: end }
   claim every capture: List<u8> {
     if (old self).is_right_for(capture) and rules.is_print_data(capture, old @position, end) {
@@ -261,7 +261,7 @@ fn Scanner.skip_print_data(edit self, end: Size) {
 
 // Moves from the start of a separator to its `end`.
 fn Scanner.end_job(edit self, end: Size) {
-  require @overrun is none and @position + 4 == end <= @size
+  proved require @overrun is none and @position + 4 == end <= @size
   claim @size == old @size and @position == end
   claim every capture: List<u8> {
     if (old self).is_right_for(capture) and appears_at(capture, rules.separator(), old @position) {
@@ -280,7 +280,7 @@ fn Scanner.end_job(edit self, end: Size) {
 
 // Moves from the start of an eject to its `end`.
 fn Scanner.eject_page(edit self, end: Size) {
-  require @overrun is none and @position + 5 == end <= @size
+  proved require @overrun is none and @position + 5 == end <= @size
   claim @size == old @size and @position == end
   claim every capture: List<u8> {
     if (old self).is_right_for(capture) and appears_at(capture, rules.eject(), old @position) {
@@ -300,8 +300,8 @@ fn Scanner.eject_page(edit self, end: Size) {
 // window. If the capture ends first, all the rest of it is inside the block. `length` was read from
 // the offset `length_start`, and is none if the capture ends in the header.
 fn Scanner.skip_raster(edit self, length_start: Size, length: u32?) {
-  require @overrun is none and @position + 4 == length_start <= @size
-  require (length is not none) == (length_start + commands.length_size <= @size)
+  proved require @overrun is none and @position + 4 == length_start <= @size
+  proved require (length is not none) == (length_start + commands.length_size <= @size)
   claim @size == old @size and @jobs == old @jobs and @pages == old @pages
   claim if length is some(image_size) and length_start + 4 + image_size <= @size {
     @position == length_start + 4 + image_size and @overrun is none
