@@ -4,7 +4,8 @@
 - **Which bytes are the commands?** SPEC.md calls the language invented, and gives none. These were
   chosen: `ESC END` ends a job, `ESC PAGE` ejects a page, and `ESC IMG` with a 4-byte big-endian
   length begins a raster block. If the shop's printer uses others, they have to be changed before a
-  bill is checked with this tool.
+  bill is checked with this tool: in src/commands.stet, src/rules.stet and the tests' samples, along
+  with the sizes that the scanner's claims name.
 - **Does the printer eject a half-filled page when a job ends?** It's taken not to, so only eject
   sequences count as pages.
 

@@ -40,22 +40,41 @@ Memory grows with the number of jobs and not their size: 1.1 million jobs take 3
 | `1B` `IMG`, a 4-byte big-endian length, and then that many bytes | A raster block. Its length and its image are never read as commands. |
 | Anything else | Print data. |
 
-The sequences are set in src/commands.stet.
+The sequences are set in src/commands.stet. src/rules.stet describes the language again, for the
+proofs to measure the code against.
 
 ## What's proved
-These hold for the offsets, sizes and page counts that the scan works out, for any capture:
-- The jobs and the remainder cover every byte exactly once, in order, and a remainder comes last.
-- No job is given more pages than its bytes have room to eject.
-- Once a raster header is found, the scan moves to exactly the end of its image without ending a job
-  or counting a page, or else records the header's offset as running past the end. A header that's
-  recorded is in the remainder, and never in a finished job.
-- The scan always moves forward, so no capture can keep it in a loop.
+These hold for any capture that doesn't change while it's read, in any run that splits it:
+- **The cuts.** The jobs and the remainder cover every byte exactly once, in order. Each job ends with
+  its first separator that's outside a raster block. The remainder has none, and comes last.
+- **The pages.** Each job's count, and the remainder's, is the number of its ejects that are outside
+  raster blocks.
+- **Raster blocks.** A block is as long as its header declares, wherever it falls in the tool's
+  buffers. No job ends inside one, and nothing in one counts as a page.
+- **Damage.** A block that runs past the end is found, with its header's offset, and if the header is
+  whole, the length that it declares and the bytes that follow it. It's in the remainder, and a
+  message is made from those numbers. The exit code is then 1, and otherwise 0, unless it's 3.
+- **The files.** There's one for each job and for the remainder, and it's given just those bytes, so
+  joining them gives back the capture. Their names have the width that NOTES.md gives, and sort in
+  the capture's order.
+
+And in every run:
+- The scan never panics, always moves forward, and only fails if a read does.
+- The tool writes files only through the library's call that saves a new folder, and never asks it to
+  replace one that has anything in it.
+
+The proofs assume the claims of Stet's libraries, including that extra/multi_search misses no match.
+The proof about the files' bytes stops at `add_chunk` in src/job_files.stet, which hands them to the
+library and records what it was given. That they then reach the disk is only tested.
 
 ## What's only tested or checked at run time
-- Finding the sequences and reading a header's length, and so where jobs end and how many pages they
-  have. That's compared with a byte-by-byte version, with commands cut at every buffer boundary.
-- Copying the bytes to the files, the order of their names, the table and the messages.
+- The text of the table and of the messages, and the bytes that end up on the disk. Those are compared
+  with generated captures, and with 12,000 jobs and a 4 GiB image through the built program.
 - That the folder appears whole or not at all after a kill, a power cut, a failing disk or a second
-  run, and that no earlier file is replaced.
-- Checked at run time: that the search's matches are the size of their sequences, and that the
-  capture's size and modification time stayed the same while it was read.
+  run, that no earlier file is replaced, and that a private capture gives private files.
+- That exit code 3 means that the table couldn't be printed.
+- Checked at run time: that the capture didn't change, by its size, its modification time and its
+  status-change time. Tests change it before each file operation, with and without changing its size
+  or its modification time. The check can miss a change that moves neither time after the run begins:
+  a write that was already under way, one through a memory mapping, or one on a network disk whose
+  clock or cache is behind.
