@@ -63,6 +63,7 @@ spec fn reports_damage(overrun: Overrun?, capture: [u8], end: Int) -> Bool {
 
 pub spec fn Layout.is_right_for(self, capture: [u8]) -> Bool {
   covers(@pieces, capture.size)
+    and (every i in 0..@pieces.size - 1 { @pieces[i].kind is :job })
     and (every piece in @pieces { piece.is_right_for(capture) })
     and reports_damage(@overrun, capture, capture.size)
 }
