@@ -221,6 +221,65 @@ test "a capture that changes but keeps its times is never cut at the old offsets
   })
 }
 
+// Each takes nine bytes, so one can replace another without changing the capture's size.
+table Segment | bytes: Str {
+  text        | "some text"
+  other_text  | "same size"
+  page        | "text\u{1b}PAGE"
+  early_end   | "\u{1b}ENDbegin"
+  late_end    | "\u{1b}PAGE\u{1b}END"
+  image       | "\u{1b}IMG\0\0\0\u{1}a"
+  other_image | "\u{1b}IMG\0\0\0\u{1}b"
+  long_image  | "\u{1b}IMG\0\0\0\na"  // It takes in the next segment, or runs past the end.
+}
+
+// What each segment of a capture is before a change, and after it.
+type Rewrite = List<(Segment, Segment)> where it.size <= 4
+
+// All that a run gives the operator. The files are the ones that its table names.
+data Outcome { run: CommandResult, files: List<List<u8>?> }
+
+fn split_into(folder: Str) -> Outcome {
+  run = run_command("capture {folder}")
+  names = run.stdout.words().filter(word => word.ends_with(".prn"))
+  Outcome { run, files: names.map(name => scenarios.read_file_bytes("{folder}/{name}")) }
+}
+
+test "whatever changes and whenever, a run splits one version of the capture or refuses" (
+  rewrite: Rewrite,
+) with scenarios {
+  before = concat(rewrite.map(pair => pair.0.bytes.bytes))
+  after = concat(rewrite.map(pair => pair.1.bytes.bytes))
+  with_capture(after, () => {
+    outcome_after = split_into("after")
+    change_capture_silently(before)
+    outcome_before = split_into("before")
+
+    var operation = 1
+    loop {
+      change_capture_silently(before)
+      folder = "jobs-{operation}"
+      (outcome, change) = sim.pause_at_file_operation(
+        operation,
+        1m,
+        () => split_into(folder),
+        _ => change_capture_silently(after),
+      )
+
+      if outcome.run.exit_code == 2 {
+        expect change is not none and before != after
+        expect outcome.run.stdout == "" and outcome.run.stderr.contains("changed")
+        expect not scenarios.main_host().edit_disk(disk => disk.is_folder(folder))
+      } else {
+        expect outcome == outcome_before or outcome == outcome_after
+      }
+
+      if change is none { break }
+      operation += 1
+    }
+  })
+}
+
 // What follows a capture's last job.
 type Ending = nothing | pages(u8) | short_image(pages: u8, missing: u8)
 
