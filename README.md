@@ -28,7 +28,7 @@ Whatever follows the last separator goes in remainder.prn.
 | 2 | It couldn't be split, or the arguments are wrong. |
 | 3 | The files were written, but the table couldn't be printed. |
 
-A 1 GB capture of 1,000 jobs takes about 1.3 s and under 15 MB, where copying and syncing it takes 1 s.
+A 1 GB capture of 1,000 jobs takes about 1.6 s and under 15 MB, where copying and syncing it takes 1 s.
 Memory grows with the number of jobs and not their size: 1.1 million jobs take 30 s and 290 MB.
 
 ## The command language
@@ -73,8 +73,7 @@ library and records what it was given. That they then reach the disk is only tes
 - That the folder appears whole or not at all after a kill, a power cut, a failing disk or a second
   run, that no earlier file is replaced, and that a private capture gives private files.
 - That exit code 3 means that the table couldn't be printed.
-- Checked at run time: that the capture didn't change, by its size, its modification time and its
-  status-change time. Tests change it before each file operation, with and without changing its size
-  or its modification time. The check can miss a change that moves neither time after the run begins:
-  a write that was already under way, one through a memory mapping, or one on a network disk whose
-  clock or cache is behind.
+- Checked at run time: that the capture didn't change. Its size and times have to stay the same, and
+  the bytes that are copied have to match a checksum that's taken before the scan. Tests change it
+  before each file operation, with and without moving its size or times. The check can miss a change
+  that moves no time and is undone before the copy, or that's crafted to keep the checksum.

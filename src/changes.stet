@@ -1,4 +1,5 @@
-// Notices a change to the capture while it's being read, by its size and its times.
+// Notices a change to the capture while it's being read, by its size, its times and a checksum.
+import crc
 import file_details
 import io
 import system { FileTime }
@@ -9,6 +10,8 @@ import unix { Metadata }
 // that keeps only whole seconds, such as FAT, they may be 2 s.
 const fine_tick = 20ms
 const coarse_tick = 2s + fine_tick
+
+const buffer_size = 1 << 18
 
 // Returns the file's metadata, once any later change is sure to differ from it. Two writes in one
 // tick get the same time, so a file that was only just written has to wait for the next tick.
@@ -33,4 +36,23 @@ pub fn fail_if_changed(file: io.File, since: Metadata) {
   if (now.size, now.modified, now.changed) != (since.size, since.modified, since.changed) {
     fail file.error(:changed)
   }
+}
+
+// Some changes move neither time: a write through a memory mapping, the rest of a long write that
+// had already begun, or one on a network disk. Only the bytes show those.
+pub type Checksum { value: u64 }
+
+pub fn Checksum.new() -> Checksum { Checksum { value: 0 } }
+
+pub fn Checksum.add(edit self, bytes: [u8]) { @value = crc.crc64(@value, bytes) }
+
+// Returns the checksum of the file's first `size` bytes, or of all of it if it's shorter.
+pub fn checksum_of(file: io.File, size: Size) -> Checksum {
+  var checksum = Checksum.new(), buffer = List.filled(buffer_size, u8(0))
+  for at in 0..size by buffer_size {
+    count = file.read_at(at, edit buffer[..min(buffer_size, size - at)])
+    checksum.add(buffer[..count])
+  }
+
+  checksum
 }

@@ -4,7 +4,7 @@ part proofs/job_files
 import file_trees { TreeWriter }
 import io
 import system
-import ./changes
+import ./changes { Checksum }
 import ./scanner { Layout, Piece }
 
 const scan_window_size = 1 << 16
@@ -23,7 +23,7 @@ pub fn split(capture_path: Path, folder: Path) -> Layout {
   claim copy_pieces.calls.size <= 1
   claim every contents: List<u8> {
     if succeeds and io.holds(capture_path.display(), contents) {
-      any copy_pieces(_, pieces, _, _) returned files {
+      any copy_pieces(_, pieces, _, _, _) returned files {
         pieces == result.pieces
           and are_copies(files, pieces, contents)
           and joined(files) == contents
@@ -44,11 +44,14 @@ pub fn split(capture_path: Path, folder: Path) -> Layout {
 
   var layout: Layout? = none
   file_trees.save_tree_with(folder, options, (edit tree) => {
+    before_scan = changes.checksum_of(capture, capture.size())
     scanned = scan_file(capture)
-    _ = copy_pieces(capture, scanned.pieces, metadata.mode, edit tree)
+    var copied = Checksum.new()
+    _ = copy_pieces(capture, scanned.pieces, metadata.mode, edit tree, edit copied)
 
-    // The capture is read twice. This check is inside the save, so that nothing is saved if the
-    // bytes that were copied may not be the ones that were scanned.
+    // These checks are inside the save, so that nothing is saved if the bytes that were copied may
+    // not be the ones that were scanned.
+    if copied != before_scan { fail capture.error(:changed) }
     changes.fail_if_changed(capture, since: metadata)
     layout = scanned
   })
@@ -115,6 +118,7 @@ fn copy_pieces(
   pieces: [Piece],
   mode: Int,
   edit tree: TreeWriter,
+  edit copied: Checksum,
 ) -> ProofOnly<List<List<u8>>> {
   // The files are added in order, under the names that the table gives them.
   claim if succeeds { TreeWriter.add_file.calls.size == pieces.size }
@@ -147,7 +151,7 @@ fn copy_pieces(
 
     var written: ProofOnly<List<u8>> = proof_only([])
     tree.add_file(file_name(pieces, index), mode, add => {
-      copy_piece(capture, piece, edit buffer, add, edit written)
+      copy_piece(capture, piece, edit buffer, add, edit copied, edit written)
     })
 
     files = proof_only(files + [written])
@@ -156,12 +160,13 @@ fn copy_pieces(
   files
 }
 
-// Passes the piece's bytes to `add`, a buffer at a time.
+// Passes the piece's bytes to `add`, and adds them to `copied`, a buffer at a time.
 fn copy_piece<E>(
   capture: io.File,
   piece: Piece,
   edit buffer: [u8],
   add: fn([u8]) fails E,
+  edit copied: Checksum,
   edit written: ProofOnly<List<u8>>,
 ) {
   require buffer.size > 0
@@ -184,6 +189,7 @@ fn copy_piece<E>(
     edit chunk = buffer[..min(buffer.size, piece.end - at)]
     read_exactly(capture, at, edit chunk)
     add_chunk(chunk, add, edit written)
+    copied.add(chunk)
     at += chunk.size
   }
 }
