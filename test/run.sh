@@ -47,5 +47,11 @@ expect_exit 2 "$PROGRAM" pipe from-pipe
 expect_text err "it's a pipe"
 test ! -e from-pipe
 
+# Nor must a file that holds more than its size says. Linux gives this one a size of 0.
+if [ -r /proc/version ]; then
+  expect_exit 2 "$PROGRAM" /proc/version from-unsized
+  test ! -e from-unsized
+fi
+
 expect_exit 0 "$PROGRAM" --help
 expect_text out usage
