@@ -18,6 +18,14 @@ pub fn split(capture_path: Path, folder: Path) -> Layout {
     if succeeds and io.holds(capture_path.display(), contents) { result.is_right_for(contents) }
   }
 
+  // No byte is left unread: the pieces end where a read finds no more, whatever the file's size
+  // says.
+  claim if succeeds {
+    any io.File.read_exact(file, end, wanted) returned none {
+      file.name == capture_path.display() and wanted == 1 and scanner.covers(result.pieces, end)
+    }
+  }
+
   // Each file is given its piece's bytes, so that joining them gives back the capture.
   claim never uses TreeWriter.add_file except [copy_pieces]
   claim copy_pieces.calls.size <= 1
