@@ -30,6 +30,7 @@
 - The capture has to be a regular file, and not a pipe. If it changes during the run, as when the
   queue is still adding to it, nothing is saved and the exit code is 2. That's judged by its bytes, its
   size and its times, so renaming it or changing its permissions counts too.
+- A file whose size is wrong, as in /proc, is refused as if it had changed.
 - A run waits up to 20 ms for a capture that was only just written, or about 2 s on a disk that keeps
   only whole seconds, so that a further change would show in its times.
 - FOLDER's parent has to exist, and FOLDER can't be `.` or a link. An empty FOLDER is replaced by a

@@ -52,14 +52,16 @@ pub fn split(capture_path: Path, folder: Path) -> Layout {
 
   var layout: Layout? = none
   file_trees.save_tree_with(folder, options, (edit tree) => {
-    before_scan = changes.checksum_of(capture, capture.size())
-    scanned = scan_file(capture)
+    size = capture.size()
+    before_scan = changes.checksum_of(capture, size)
+    scanned = scan_file(capture, size)
     var copied = Checksum.new()
     _ = copy_pieces(capture, scanned.pieces, metadata.mode, edit tree, edit copied)
 
     // These checks are inside the save, so that nothing is saved if the bytes that were copied may
-    // not be the ones that were scanned.
-    if copied != before_scan { fail capture.error(:changed) }
+    // not be the ones that were scanned, or aren't all that the capture holds.
+    has_more = capture.read_exact(size, 1) is not none
+    if copied != before_scan or has_more { fail capture.error(:changed) }
     changes.fail_if_changed(capture, since: metadata)
     layout = scanned
   })
@@ -67,17 +69,20 @@ pub fn split(capture_path: Path, folder: Path) -> Layout {
   layout else panic("a save that succeeds has called its function")
 }
 
-fn scan_file(capture: io.File) -> Layout {
+fn scan_file(capture: io.File, size: Size) -> Layout {
   claim never uses files except [files.read]
+  claim if succeeds { scanner.covers(result.pieces, size) }
   claim every contents: List<u8> {
     if io.holds(capture.name, contents) { scanner.windows_came_from(contents) }
   }
 
   claim every contents: List<u8> {
-    if succeeds and io.holds(capture.name, contents) { result.is_right_for(contents) }
+    if succeeds and io.holds(capture.name, contents) and contents.size == size {
+      result.is_right_for(contents)
+    }
   }
 
-  scanner.scan(capture.size(), scan_window_size, (at, edit window) => {
+  scanner.scan(size, scan_window_size, (at, edit window) => {
     read_exactly(capture, at, edit window)
   })
 }
