@@ -108,6 +108,35 @@ test "an earlier run's files and the capture are never replaced" with scenarios 
   })
 }
 
+// Kills a run just before one of its file operations, and returns whether it got that far.
+fn kill_run_at(operation: Int) -> Bool {
+  (_, killed) = sim.pause_at_file_operation(
+    operation,
+    1m,
+    () => start_command("capture jobs").wait_for_exit(1m),
+    caller => sim.kill(caller),
+  )
+
+  killed is not none
+}
+
+fn files_on_disk() -> List<Text> { scenarios.main_host().edit_disk(disk => disk.files.keys()) }
+
+test "a job that a killed run left behind isn't removed by the run that splits it" with scenarios {
+  with_capture(two_jobs, () => {
+    var operation = 1
+    while not files_on_disk().any(name => name.ends_with("job-0002.prn")) {
+      expect kill_run_at(operation)
+      operation += 1
+    }
+
+    job = files_on_disk().first_where(name => name.ends_with("job-0001.prn")) else panic("no job")
+    expect job.starts_with(".partial-tree-of-jobs/")
+    expect run_command("{job} jobs").exit_code == 2
+    expect scenarios.read_file_bytes(job) == concat(["one", eject, separator])
+  })
+}
+
 test "whatever fails, the folder is whole or isn't there" with scenarios {
   with_capture(two_jobs, () => scenarios.check_all_or_nothing("capture jobs"))
 }
