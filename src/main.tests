@@ -2,6 +2,7 @@
 import file_details
 import io
 import sim
+import system
 import server/scenarios { CommandResult, read_file, run_command, start_command, write_file }
 import ./samples { eject, raster, raster_header, separator }
 
@@ -134,6 +135,24 @@ test "a job that a killed run left behind isn't removed by the run that splits i
     expect job.starts_with(".partial-tree-of-jobs/")
     expect run_command("{job} jobs").exit_code == 2
     expect scenarios.read_file_bytes(job) == concat(["one", eject, separator])
+  })
+}
+
+test "whichever file is the capture, and however it's named, a run leaves it as it was"
+    with scenarios {
+  with_capture(two_jobs, () => {
+    operation = each(1..=60)
+    was_killed = kill_run_at(operation)
+    if operation == 60 { expect not was_killed }  // So no operation was left out.
+
+    file = each(files_on_disk())
+    bytes = scenarios.read_file_bytes(file) else panic("it was just listed")
+    scenarios.main_host().run_function(() => {
+      file_details.make_symlink(system.any_path(file), "link") catch e { panic("no link: {e}") }
+    })
+
+    _ = run_command("{each(file, "link")} jobs")
+    expect scenarios.read_file_bytes(file) == bytes
   })
 }
 
