@@ -36,4 +36,5 @@
 - FOLDER's parent has to exist, and FOLDER can't be `.` or a link. An empty FOLDER is replaced by a
   new one.
 - If only its owner can read the capture, the same goes for the job files.
-- A killed run may leave `.partial-tree-of-FOLDER` beside FOLDER. The next run into FOLDER removes it.
+- A killed run may leave `.partial-tree-of-FOLDER` beside FOLDER. The next run into FOLDER removes it,
+  so a capture that's inside such a folder is refused.

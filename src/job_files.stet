@@ -1,6 +1,7 @@
 // Writes each piece of a capture to a file of its own.
 part proofs/job_files
 
+import error
 import file_trees { TreeWriter }
 import io
 import system
@@ -42,6 +43,9 @@ pub fn split(capture_path: Path, folder: Path) -> Layout {
   capture = io.open(capture_path)
   metadata = changes.settled_metadata(capture)
   if metadata.kind is not :file { fail capture.error(:not_file) }
+  if is_in_unfinished_save(capture_path) {
+    fail error.other("the capture is among an unfinished run's files, so move it elsewhere first")
+  }
 
   options = system.TreeOptions {
     max_total_bytes: Size.largest(),
@@ -67,6 +71,16 @@ pub fn split(capture_path: Path, folder: Path) -> Layout {
   })
 
   layout else panic("a save that succeeds has called its function")
+}
+
+// Whether the file is among those that a killed run left behind, which a save begins by removing.
+fn is_in_unfinished_save(path: Path) -> Bool {
+  // An open file may have no full path, if it was deleted or a folder above it is closed to us.
+  full_path = io.real_path(path) catch io.Error { reason: :missing | :denied, .. } {
+    path.display()
+  }
+
+  full_path.split('/').any(name => file_trees.is_unfinished(name))
 }
 
 fn scan_file(capture: io.File, size: Size) -> Layout {

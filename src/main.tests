@@ -121,7 +121,10 @@ fn kill_run_at(operation: Int) -> Bool {
   killed is not none
 }
 
-fn files_on_disk() -> List<Text> { scenarios.main_host().edit_disk(disk => disk.files.keys()) }
+// The fake disk also lists files that have been removed, under keys that aren't paths.
+fn files_on_disk() -> List<Text> {
+  scenarios.main_host().edit_disk(disk => disk.files.keys().filter(name => not name.has(0)))
+}
 
 test "a job that a killed run left behind isn't removed by the run that splits it" with scenarios {
   with_capture(two_jobs, () => {
@@ -133,7 +136,11 @@ test "a job that a killed run left behind isn't removed by the run that splits i
 
     job = files_on_disk().first_where(name => name.ends_with("job-0001.prn")) else panic("no job")
     expect job.starts_with(".partial-tree-of-jobs/")
-    expect run_command("{job} jobs").exit_code == 2
+    expect run_command("{job} jobs") == CommandResult {
+      exit_code: 2,
+      stderr: "splitjobs: the capture is among an unfinished run's files, so move it elsewhere first\n",
+    }
+
     expect scenarios.read_file_bytes(job) == concat(["one", eject, separator])
   })
 }
@@ -141,9 +148,9 @@ test "a job that a killed run left behind isn't removed by the run that splits i
 test "whichever file is the capture, and however it's named, a run leaves it as it was"
     with scenarios {
   with_capture(two_jobs, () => {
-    operation = each(1..=60)
+    operation = each(1..=120)
     was_killed = kill_run_at(operation)
-    if operation == 60 { expect not was_killed }  // So no operation was left out.
+    if operation == 120 { expect not was_killed }  // So no operation was left out.
 
     file = each(files_on_disk())
     bytes = scenarios.read_file_bytes(file) else panic("it was just listed")

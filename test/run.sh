@@ -41,6 +41,13 @@ expect_exit 1 "$PROGRAM" damaged salvaged
 expect_text err 'at offset 2 declares 256 bytes'
 cmp salvaged/remainder.prn damaged
 
+# A capture that's open can be split even if it no longer has a name.
+if [ -d /proc/self/fd ]; then
+  cp capture deleted
+  { rm deleted; expect_exit 0 "$PROGRAM" /dev/stdin from-deleted; } < deleted
+  diff expected out
+fi
+
 # A pipe has no size, and mustn't be taken for an empty capture.
 mkfifo pipe
 expect_exit 2 "$PROGRAM" pipe from-pipe
