@@ -85,6 +85,14 @@ test "a missing capture is an error" with scenarios {
   })
 }
 
+test "a folder that's given as the capture is called a folder" with scenarios {
+  with_capture("", () => {
+    write_file("jobs/job-0001.prn", "earlier")
+    expect run_command("jobs capture")
+      == CommandResult { exit_code: 2, stderr: "splitjobs: \"jobs\": it's a folder\n" }
+  })
+}
+
 test "damage is still reported when the table can't be printed" with scenarios {
   with_capture(raster_header(1), () => {
     process = start_command("capture jobs")
