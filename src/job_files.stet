@@ -42,6 +42,7 @@ pub fn split(capture_path: Path, folder: Path) -> Layout {
 
   capture = io.open(capture_path)
   metadata = changes.settled_metadata(capture)
+  if metadata.kind is :folder { fail capture.error(:is_folder) }
   if metadata.kind is not :file { fail capture.error(:not_file) }
   if is_in_unfinished_save(capture_path) {
     fail error.other("the capture is among an unfinished run's files, so move it elsewhere first")
