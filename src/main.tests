@@ -252,6 +252,37 @@ test "a capture that changes but keeps its size is never cut at the old offsets"
   })
 }
 
+// The checksum can't show a change that has been undone, so this one rests on the times alone.
+test "a capture that's written again during the copy is refused, even with the same bytes"
+    with scenarios {
+  with_capture(two_jobs, () => {
+    keeps_time = each(false, true)
+    var operation = 1
+    loop {
+      (run, was_written) = sim.pause_at_file_operation(
+        operation,
+        1m,
+        () => run_command("capture jobs-{operation}"),
+        _ => {
+          is_copying =
+            files_on_disk().any(name => name.starts_with(".partial") and name.ends_with(".prn"))
+
+          if is_copying { overwrite_capture(two_jobs, keeps_time) }
+          is_copying
+        },
+      )
+
+      expect was_written is not none  // The copy begins before the run ends.
+      if was_written == true {
+        expect run.exit_code == 2 and run.stderr.contains("changed")
+        break
+      }
+
+      operation += 1
+    }
+  })
+}
+
 // Changes the capture and neither of its times, as a write through a memory mapping may, or the
 // rest of a long write that began before the run.
 fn change_capture_silently(bytes: [u8]) {
