@@ -222,20 +222,32 @@ fn overwrite_capture(bytes: [u8], keeps_time: Bool) {
   })
 }
 
+// Changes the capture and neither of its times, as a write through a memory mapping may, or the
+// rest of a long write that began before the run.
+fn change_capture_silently(bytes: [u8]) {
+  scenarios.main_host().edit_disk(disk => { disk.files["capture"] = copy bytes })
+}
+
+type KeptTimes = neither | modified | both
+
 test "a capture that changes but keeps its size is never cut at the old offsets" with scenarios {
   old_files = [concat(["old", separator]), concat(["more", eject])]
   new_files = [concat([separator]), concat([eject, "changed"])]
   with_capture(old_files[0] + old_files[1], () => {
     // A change to a capture that was only just written may fall in the same tick of the disk's
     // clock.
-    (age, keeps_time) = each((0s, false), (1h, false), (1h, true))
+    (age, kept): (Duration, KeptTimes) =
+      each((0s, :neither), (1h, :neither), (1h, :modified), (0s, :both))
     scenarios.wait(age)
     operation = each(1..=120)
     (run, change) = sim.pause_at_file_operation(
       operation,
       1m,
       () => run_command("capture jobs"),
-      _ => overwrite_capture(new_files[0] + new_files[1], keeps_time),
+      _ => match kept {
+        :both => change_capture_silently(new_files[0] + new_files[1])
+        else => overwrite_capture(new_files[0] + new_files[1], keeps_time: kept is :modified)
+      },
     )
 
     if operation == 120 { expect change is none }  // So no operation was left out.
@@ -279,38 +291,6 @@ test "a capture that's written again during the copy is refused, even with the s
       }
 
       operation += 1
-    }
-  })
-}
-
-// Changes the capture and neither of its times, as a write through a memory mapping may, or the
-// rest of a long write that began before the run.
-fn change_capture_silently(bytes: [u8]) {
-  scenarios.main_host().edit_disk(disk => { disk.files["capture"] = copy bytes })
-}
-
-test "a capture that changes but keeps its times is never cut at the old offsets" with scenarios {
-  old_files = [concat(["old", separator]), concat(["more", eject])]
-  new_files = [concat([separator]), concat([eject, "changed"])]
-  with_capture(old_files[0] + old_files[1], () => {
-    operation = each(1..=120)
-    (run, change) = sim.pause_at_file_operation(
-      operation,
-      1m,
-      () => run_command("capture jobs"),
-      _ => change_capture_silently(new_files[0] + new_files[1]),
-    )
-
-    if operation == 120 { expect change is none }  // So no operation was left out.
-
-    saved = ["jobs/job-0001.prn", "jobs/remainder.prn"].filter_map(
-      name => scenarios.read_file_bytes(name)
-    )
-    if run.exit_code == 0 {
-      expect saved == old_files or saved == new_files
-    } else {
-      expect change is not none and saved.is_empty()
-      expect run.exit_code == 2 and run.stdout == "" and run.stderr.contains("changed")
     }
   })
 }
