@@ -8,6 +8,16 @@
   with the sizes that the scanner's claims name.
 - **Does the printer eject a half-filled page when a job ends?** It's taken not to, so only eject
   sequences count as pages.
+- **Should the job files keep the capture's group, and FOLDER its own?** Today they don't, as with
+  `cp`. A capture that only the group `lp` may read gives files that the operator's group may read,
+  and an empty FOLDER loses its group and access list when it's replaced. The alternative is to carry
+  them over, and to keep the files private where that isn't allowed.
+- **Should a capture be refused while another program has it open for writing?** Today it's split,
+  so that an idle queue needn't be stopped. But a program that changes bytes through a memory mapping
+  and changes them back, during a run, can get them cut in the wrong place with exit code 0. Refusing
+  would stop that on a local Linux disk, for the capture's owner or root.
+- **Should there be a limit on the number of jobs?** There's none, and each takes about 260 bytes of
+  memory. So a capture of tens of millions of bare separators could use up the memory or the disk.
 
 ## Rules that must always hold
 1. No byte is lost or repeated. Each is in exactly one job file or in the reported remainder, and

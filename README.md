@@ -46,7 +46,8 @@ proofs to measure the code against.
 ## What's proved
 These hold for any capture that doesn't change while it's read, in any run that splits it:
 - **The cuts.** The jobs and the remainder cover every byte exactly once, in order. Each job ends with
-  its first separator that's outside a raster block. The remainder has none, and comes last.
+  its first separator that's outside a raster block. The remainder has none, and comes last. A read
+  just past the last piece finds nothing more, whatever the file's size says.
 - **The pages.** Each job's count, and the remainder's, is the number of its ejects that are outside
   raster blocks.
 - **Raster blocks.** A block is as long as its header declares, wherever it falls in the tool's
@@ -72,6 +73,8 @@ library and records what it was given. That they then reach the disk is only tes
   with generated captures, and with 12,000 jobs and a 4 GiB image through the built program.
 - That the folder appears whole or not at all after a kill, a power cut, a failing disk or a second
   run, that no earlier file is replaced, and that a private capture gives private files.
+- That the capture is left as it was, even if it's among a killed run's files, which a save removes.
+- That a run does split a capture when nothing is wrong. The proofs would allow it to refuse.
 - That exit code 3 means that the table couldn't be printed.
 - Checked at run time: that the capture didn't change. Its size and times have to stay the same, and
   the bytes that are copied have to match a checksum that's taken before the scan. Tests change it
