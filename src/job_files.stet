@@ -1,15 +1,13 @@
 // Writes each piece of a capture to a file of its own.
 part proofs/job_files
 
-import error
 import file_trees { TreeWriter }
 import io
 import system
+import ./captures
 import ./changes { Checksum }
 import ./scanner { Layout, Piece }
 
-const scan_window_size = 1 << 16
-const copy_buffer_size = 1 << 18
 const min_digits = 4
 
 // Creates `folder` with a file for each piece of the capture, and returns how it was divided. The
@@ -40,14 +38,7 @@ pub fn split(capture_path: Path, folder: Path) -> Layout {
     }
   }
 
-  capture = io.open(capture_path)
-  metadata = changes.settled_metadata(capture)
-  if metadata.kind is :folder { fail capture.error(:is_folder) }
-  if metadata.kind is not :file { fail capture.error(:not_file) }
-  if is_in_unfinished_save(capture_path) {
-    fail error.other("the capture is among an unfinished run's files, so move it elsewhere first")
-  }
-
+  (capture, metadata) = captures.open(capture_path)
   options = system.TreeOptions {
     max_total_bytes: Size.largest(),
     max_entries: Size.largest(),
@@ -59,47 +50,16 @@ pub fn split(capture_path: Path, folder: Path) -> Layout {
   file_trees.save_tree_with(folder, options, (edit tree) => {
     size = capture.size()
     before_scan = changes.checksum_of(capture, size)
-    scanned = scan_file(capture, size)
+    scanned = captures.scan_file(capture, size)
     var copied = Checksum.new()
     _ = copy_pieces(capture, scanned.pieces, metadata.mode, edit tree, edit copied)
 
-    // These checks are inside the save, so that nothing is saved if the bytes that were copied may
-    // not be the ones that were scanned, or aren't all that the capture holds.
-    has_more = capture.read_exact(size, 1) is not none
-    if copied != before_scan or has_more { fail capture.error(:changed) }
-    changes.fail_if_changed(capture, since: metadata)
+    // This is inside the save, so that nothing is saved if it fails.
+    captures.confirm_unchanged(capture, metadata, size, before_scan, after_scan: copied)
     layout = scanned
   })
 
   layout else panic("a save that succeeds has called its function")
-}
-
-// Whether the file is among those that a killed run left behind, which a save begins by removing.
-fn is_in_unfinished_save(path: Path) -> Bool {
-  // An open file may have no full path, if it was deleted or a folder above it is closed to us.
-  full_path = io.real_path(path) catch io.Error { reason: :missing | :denied, .. } {
-    path.display()
-  }
-
-  full_path.split('/').any(name => file_trees.is_unfinished(name))
-}
-
-fn scan_file(capture: io.File, size: Size) -> Layout {
-  claim never uses files except [files.read]
-  claim if succeeds { scanner.covers(result.pieces, size) }
-  claim every contents: List<u8> {
-    if io.holds(capture.name, contents) { scanner.windows_came_from(contents) }
-  }
-
-  claim every contents: List<u8> {
-    if succeeds and io.holds(capture.name, contents) and contents.size == size {
-      result.is_right_for(contents)
-    }
-  }
-
-  scanner.scan(size, scan_window_size, (at, edit window) => {
-    read_exactly(capture, at, edit window)
-  })
 }
 
 // Every number has the same width, and "remainder" comes after "job", so sorting the names puts the
@@ -167,7 +127,7 @@ fn copy_pieces(
     copies_join_up(result, pieces, contents, contents.size)
   }
 
-  var buffer = List.filled(copy_buffer_size, u8(0))
+  var buffer = List.filled(captures.copy_buffer_size, u8(0))
   var files: ProofOnly<List<List<u8>>> = proof_only([])
   for index, piece in pieces {
     invariant TreeWriter.add_file.calls.size == index
@@ -179,62 +139,19 @@ fn copy_pieces(
 
     var written: ProofOnly<List<u8>> = proof_only([])
     tree.add_file(file_name(pieces, index), mode, add => {
-      copy_piece(capture, piece, edit buffer, add, edit copied, edit written)
+      captures.copy_range(
+        capture,
+        piece.start,
+        piece.end,
+        edit buffer,
+        add,
+        edit copied,
+        edit written,
+      )
     })
 
     files = proof_only(files + [written])
   }
 
   files
-}
-
-// Passes the piece's bytes to `add`, and adds them to `copied`, a buffer at a time.
-fn copy_piece<E>(
-  capture: io.File,
-  piece: Piece,
-  edit buffer: [u8],
-  add: fn([u8]) fails E,
-  edit copied: Checksum,
-  edit written: ProofOnly<List<u8>>,
-) {
-  require buffer.size > 0
-  claim every contents: List<u8> {
-    if succeeds and io.holds(capture.name, contents) {
-      piece.end <= contents.size and written == old written + contents[piece.start..piece.end]
-    }
-  }
-
-  var at = piece.start
-  while at < piece.end {
-    decreases piece.end - at
-    invariant every contents: List<u8> {
-      if io.holds(capture.name, contents) {
-        (at == piece.start and written == old written)
-          or (at <= contents.size and written == old written + contents[piece.start..at])
-      }
-    }
-
-    edit chunk = buffer[..min(buffer.size, piece.end - at)]
-    read_exactly(capture, at, edit chunk)
-    add_chunk(chunk, add, edit written)
-    copied.add(chunk)
-    at += chunk.size
-  }
-}
-
-// A claim can't name the calls of a function parameter, so `add` is only called through this, which
-// records in `written` what it was given. The proofs wouldn't see a call that went round it.
-fn add_chunk<E>(chunk: [u8], add: fn([u8]) fails E, edit written: ProofOnly<List<u8>>) {
-  add(chunk)
-  written = proof_only(written + chunk)
-}
-
-fn read_exactly(capture: io.File, at: Size, edit into: [u8]) {
-  claim every contents: List<u8> {
-    if succeeds and io.holds(capture.name, contents) and into.size > 0 {
-      appears_at(contents, into, at)
-    }
-  }
-
-  if capture.read_at(at, edit into) < into.size { fail capture.error(:changed) }
 }

@@ -15,7 +15,7 @@ const exit_not_split = 2
 const exit_table_lost = 3
 
 // All that a run ever writes is a new folder. Saving it also removes what a killed run left behind,
-// so job_files.split refuses a capture from there.
+// so captures.open refuses a capture from there.
 claim never uses files except [
   files.read,
   file_trees.save_tree_with,
