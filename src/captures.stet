@@ -9,6 +9,31 @@ import ./scanner { Layout }
 const scan_window_size = 1 << 16
 pub const copy_buffer_size = 1 << 18
 
+// Returns how the capture divides up, just as splitting it would, and writes nothing.
+pub fn list(path: Path) -> Layout {
+  claim never uses files except [files.read]
+  claim every contents: List<u8> {
+    if succeeds and io.holds(path.display(), contents) { result.is_right_for(contents) }
+  }
+
+  claim if succeeds { was_read_to_its_end(path, result) }
+
+  (capture, metadata) = open(path)
+  size = capture.size()
+  before_scan = changes.checksum_of(capture, size)
+  layout = scan_file(capture, size)
+  after_scan = changes.checksum_of(capture, size)
+  confirm_unchanged(capture, metadata, size, before_scan, after_scan)
+  layout
+}
+
+// No byte is left unread: the pieces end where a read finds no more, whatever the file's size says.
+pub spec fn was_read_to_its_end(path: Path, layout: Layout) -> Bool {
+  any io.File.read_exact(file, end, wanted) returned none {
+    file.name == path.display() and wanted == 1 and scanner.covers(layout.pieces, end)
+  }
+}
+
 // Returns the open capture, and its metadata for `confirm_unchanged`.
 pub fn open(path: Path) -> (io.File, Metadata) {
   capture = io.open(path)

@@ -17,13 +17,7 @@ pub fn split(capture_path: Path, folder: Path) -> Layout {
     if succeeds and io.holds(capture_path.display(), contents) { result.is_right_for(contents) }
   }
 
-  // No byte is left unread: the pieces end where a read finds no more, whatever the file's size
-  // says.
-  claim if succeeds {
-    any io.File.read_exact(file, end, wanted) returned none {
-      file.name == capture_path.display() and wanted == 1 and scanner.covers(result.pieces, end)
-    }
-  }
+  claim if succeeds { captures.was_read_to_its_end(capture_path, result) }
 
   // Each file is given its piece's bytes, so that joining them gives back the capture.
   claim never uses TreeWriter.add_file except [copy_pieces]

@@ -384,7 +384,11 @@ test "the files, the table and the message are what was sent" (jobs: Jobs, endin
   }
 
   with_capture(files.flat_map(file => file.1), () => {
+    listed = run_command("--list capture")
+    expect files_on_disk() == ["capture"]
+
     run = run_command("capture jobs")
+    expect listed == run
     expect run.stderr == stderr and run.exit_code == if stderr == "" { 0 } else { 1 }
 
     rows = run.stdout.lines()
@@ -396,4 +400,120 @@ test "the files, the table and the message are what was sent" (jobs: Jobs, endin
       offset += bytes.size
     }
   })
+}
+
+// The second job's image holds commands, and its last page is followed by more print data.
+const three_jobs = concat([
+  concat(["one", eject, separator]),
+  concat([
+    "a",
+    eject,
+    "b",
+    raster(concat([eject, separator])),
+    eject,
+    "c",
+    eject,
+    "tail",
+    separator,
+  ]),
+  concat([separator]),
+  concat(["r", eject, "un"]),
+])
+
+test "--list prints the table and writes no file" with scenarios {
+  with_capture(three_jobs, () => {
+    expect run_command("--list capture") == CommandResult {
+      stdout: lines([
+        "file           offset  bytes  pages",
+        "job-0001.prn        0     12      1",
+        "job-0002.prn       12     43      3",
+        "job-0003.prn       55      4      0",
+        "remainder.prn      59      8      1",
+      ]),
+    }
+
+    expect files_on_disk() == ["capture"]
+  })
+}
+
+test "each form takes its own arguments" with scenarios {
+  (arguments, message) = each(
+    ("capture", "too few arguments for CAPTURE FOLDER: expected 2"),
+    ("--list capture jobs", "too many arguments for --list CAPTURE: expected 1"),
+  )
+
+  with_capture(three_jobs, () => {
+    expect run_command(arguments)
+      == CommandResult { exit_code: 2, stderr: "splitjobs: {message} (see --help)\n" }
+    expect files_on_disk() == ["capture"]
+  })
+}
+
+test "the options refuse the captures that splitting does, in the same words" with scenarios {
+  with_capture(three_jobs, () => {
+    write_file(".partial-tree-of-old/job", three_jobs)
+    write_file("folder/job", three_jobs)
+    capture = each("missing", "folder", ".partial-tree-of-old/job")
+    refusal = run_command("{capture} jobs")
+    expect refusal.exit_code == 2
+    expect run_command("--list {capture}") == refusal
+  })
+}
+
+test "a listing that can't be printed still reports damage" with scenarios {
+  with_capture(raster_header(1), () => {
+    process = start_command("--list capture")
+    process.close_output()
+    expect process.wait_for_exit(1m) == 3
+    expect process.stderr().contains("the raster header at offset 0 declares 1 byte,")
+    expect process.stderr().contains("the capture was read, but the table is incomplete")
+  })
+}
+
+// Calls `run` again and again, and changes the capture before each of its file operations in turn.
+// Each call has to give what it would for one version of the capture, or refuse and save nothing.
+// `run` is given a new name to save to.
+fn expect_one_version(before: [u8], after: [u8], is_silent: Bool, run: fn(Str) -> Outcome) {
+  write_file("capture", after)
+  outcome_after = run("after")
+  write_file("capture", before)
+  outcome_before = run("before")
+
+  var operation = 1, refusals = 0
+  loop {
+    write_file("capture", before)
+    (outcome, change) = sim.pause_at_file_operation(
+      operation,
+      1m,
+      () => run("out-{operation}"),
+      _ => if is_silent { change_capture_silently(after) } else { write_file("capture", after) },
+    )
+
+    if outcome.run.stderr.contains("changed") {
+      expect change is not none and outcome.run.exit_code == 2 and outcome.run.stdout == ""
+      expect outcome.files.all(file => file is none)
+      refusals += 1
+    } else {
+      expect outcome == outcome_before or outcome == outcome_after
+    }
+
+    if change is none { break }
+    operation += 1
+  }
+
+  expect (refusals > 0) == (before != after or not is_silent)
+}
+
+test "--list refuses a capture that changes" with scenarios {
+  before = concat(["old", eject, separator])
+  (after, is_silent) = each(
+    (concat([separator, "new", eject]), true),
+    (concat([before, separator]), true),
+    (concat([separator]), true),
+    (concat([before]), false),
+  )
+
+  with_capture(before, () => expect_one_version(before, after, is_silent, _ => {
+    Outcome { run: run_command("--list capture"), files: [] }
+  }))
 }

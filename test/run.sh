@@ -28,6 +28,8 @@ END
 expect_exit 0 "$PROGRAM" capture jobs
 diff expected out
 cat jobs/* | cmp - capture
+expect_exit 0 "$PROGRAM" --list capture
+diff expected out
 
 # An empty folder may be used, and a private capture gives private files.
 mkdir private
@@ -53,11 +55,13 @@ mkfifo pipe
 expect_exit 2 "$PROGRAM" pipe from-pipe
 expect_text err "it's a pipe"
 test ! -e from-pipe
+expect_exit 2 "$PROGRAM" --list pipe
 
 # Nor must a file that holds more than its size says. Linux gives this one a size of 0.
 if [ -r /proc/version ]; then
   expect_exit 2 "$PROGRAM" /proc/version from-unsized
   test ! -e from-unsized
+  expect_exit 2 "$PROGRAM" --list /proc/version
 fi
 
 expect_exit 0 "$PROGRAM" --help
