@@ -1,5 +1,6 @@
 // Reads the operator's picks, and works out which jobs and pages they name.
 import system
+import ./scanner { Piece }
 
 // Jobs and pages count from 1.
 pub type Number = Int where it >= 1
@@ -15,7 +16,16 @@ pub type Choice = jobs(Span) | pages(Source, Span)
 // `text` is what the operator wrote, for messages.
 pub data Pick { text: Text, choice: Choice }
 
-pub type Problem = empty | malformed | zero | too_large | backwards | whole_remainder
+pub type Problem =
+  | empty
+  | malformed
+  | zero
+  | too_large
+  | backwards
+  | whole_remainder
+  | no_such_job(jobs: Size)
+  | no_remainder
+  | no_such_page(pages: Size)
 
 pub data BadPick { text: Text, problem: Problem }
 
@@ -33,6 +43,11 @@ fn describe(problem: Problem) -> Text {
     :too_large => "has a number that's too large for any capture"
     :backwards => "is backwards"
     :whole_remainder => "is the remainder, which is unfinished, so pick its pages, as in r:1-"
+    :no_such_job(jobs) =>
+      "names a job that isn't there: the capture has {jobs.with_noun("job", "jobs")}"
+    :no_remainder => "names the remainder, but the capture has none"
+    :no_such_page(pages) =>
+      "names a page that isn't there: the table counts {pages.with_noun("page", "pages")}"
   }
 }
 
@@ -72,4 +87,52 @@ fn parse_number(digits: Str) -> Number {
   if digits.is_empty() or not digits.bytes.all(byte => byte.is_digit()) { fail Problem.malformed }
   number = digits.parse_digits(10) else fail Problem.too_large
   Number.of(number) else fail Problem.zero
+}
+
+pub data Pages { first: Number, last: Number } where first <= last
+
+// What goes into one job of a reprint: these pages of the piece, or with none, all of it.
+pub data Selection { source: Source, piece: Piece, pages: Pages? }
+
+// Returns what the picks name, in their order. Fails with the first that names anything that isn't
+// among the capture's pieces.
+pub fn select(picks: [Pick], pieces: [Piece]) -> List<Selection> {
+  var selections = List<Selection>()
+  for pick in picks {
+    selected = select_one(pick.choice, pieces) catch problem {
+      fail BadPick { text: pick.text, problem }
+    }
+
+    selections.append(selected)
+  }
+
+  selections
+}
+
+fn select_one(choice: Choice, pieces: [Piece]) -> List<Selection> {
+  jobs = if pieces.last()?.kind == :remainder { pieces.size - 1 } else { pieces.size }
+  match choice {
+    :jobs(span) => {
+      last = span.last_within(jobs) else fail Problem.no_such_job(jobs)
+      List.filled_by(last - span.first + 1, i => {
+        Selection { source: :job(span.first + i), piece: pieces[span.first + i - 1], pages: none }
+      })
+    }
+    :pages(source, span) => {
+      piece = match source {
+        :job(number) if number <= jobs => pieces[number - 1]
+        :job(_) => fail Problem.no_such_job(jobs)
+        :remainder => pieces.get(jobs) else fail Problem.no_remainder
+      }
+
+      last = span.last_within(piece.pages) else fail Problem.no_such_page(piece.pages)
+      [Selection { source, piece, pages: Pages { first: span.first, last } }]
+    }
+  }
+}
+
+// Returns the span's last number, or none if any of it is beyond `count`.
+fn Span.last_within(self, count: Size) -> Number? {
+  last = @last else count
+  if @first <= last <= count { last } else { none }
 }
