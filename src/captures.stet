@@ -4,7 +4,7 @@ import file_trees
 import io
 import unix { Metadata }
 import ./changes { Checksum }
-import ./scanner { Layout }
+import ./scanner { Layout, Page }
 
 const scan_window_size = 1 << 16
 pub const copy_buffer_size = 1 << 18
@@ -71,7 +71,7 @@ pub fn confirm_unchanged(
   changes.fail_if_changed(capture, since: opened)
 }
 
-pub fn scan_file(capture: io.File, size: Size) -> Layout {
+pub fn scan_file(capture: io.File, size: Size, wanted: Set<Page> = Set()) -> Layout {
   claim never uses files except [files.read]
   claim if succeeds { scanner.covers(result.pieces, size) }
   claim every contents: List<u8> {
@@ -84,7 +84,7 @@ pub fn scan_file(capture: io.File, size: Size) -> Layout {
     }
   }
 
-  scanner.scan(size, scan_window_size, (at, edit window) => {
+  scanner.scan(size, scan_window_size, wanted, (at, edit window) => {
     read_exactly(capture, at, edit window)
   })
 }

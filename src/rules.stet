@@ -55,6 +55,13 @@ pub spec fn pages_between(capture: [u8], from: Int, to: Int) -> Int {
   range_list(from, to).count(at => is_eject(capture, at))
 }
 
+// Whether `end` is just after the eject that's the `number`th from `piece_start`.
+pub spec fn is_page_end(capture: [u8], piece_start: Int, number: Int, end: Int) -> Bool {
+  piece_start <= end - 5
+    and is_eject(capture, end - 5)
+    and pages_between(capture, piece_start, end) == number
+}
+
 pub spec fn has_no_separator(capture: [u8], from: Int, to: Int) -> Bool {
   every at in from..to { not is_separator(capture, at) }
 }

@@ -18,8 +18,13 @@ spec fn Overrun.offset(self) -> Int {
   }
 }
 
+// A page of the piece that starts at the offset `piece_start`. Pages count from 1.
+pub data Page { piece_start: Size, number: Size }
+
 // How a capture divides up. The pieces are in order, and only the last can be a remainder.
-pub data Layout { pieces: List<Piece>, overrun: Overrun? }
+// `page_ends` has only the pages that the scan was asked for, since all of them would take memory
+// that grows with a job's size.
+pub data Layout { pieces: List<Piece>, overrun: Overrun?, page_ends: Map<Page, Size> = Map() }
 
 // Whether every byte before `end` is in exactly one of the pieces, and they're in order.
 pub spec fn covers(pieces: [Piece], end: Int) -> Bool {
@@ -61,11 +66,18 @@ spec fn reports_damage(overrun: Overrun?, capture: [u8], end: Int) -> Bool {
   }
 }
 
+spec fn are_page_ends(page_ends: Map<Page, Size>, capture: [u8]) -> Bool {
+  every page, end in page_ends {
+    rules.is_page_end(capture, page.piece_start, page.number, end)
+  }
+}
+
 pub spec fn Layout.is_right_for(self, capture: [u8]) -> Bool {
   covers(@pieces, capture.size)
     and (every i in 0..@pieces.size - 1 { @pieces[i].kind is :job })
     and (every piece in @pieces { piece.is_right_for(capture) })
     and reports_damage(@overrun, capture, capture.size)
+    and are_page_ends(@page_ends, capture)
 }
 
 // The harm that a right layout rules out: a file that holds only part of a customer's image, or
@@ -94,10 +106,12 @@ pub proof fn no_block_is_cut_or_unreported(layout: Layout, capture: [u8], header
 // A window has to hold any one command, or the scan couldn't get past it.
 pub type WindowSize = Size where it >= commands.max_size
 
-// Scans a capture of `size` bytes. `read_at` fills its buffer with the bytes from an offset.
+// Scans a capture of `size` bytes, and notes where each of the `wanted` pages ends. `read_at` fills
+// its buffer with the bytes from an offset.
 pub fn scan<E>(
   size: Size,
   window_size: WindowSize,
+  wanted: Set<Page> = Set(),
   read_at: fn(Size, edit [u8]) fails E,
 ) -> Layout {
   claim never panics
@@ -125,7 +139,7 @@ pub fn scan<E>(
     }
   }
 
-  var scanner = Scanner { size }
+  var scanner = Scanner { size, wanted }
   var buffer = List.filled(min(window_size, size), u8(0))
   while scanner.position < size {
     decreases size - scanner.position
@@ -153,11 +167,13 @@ pub spec fn windows_came_from(capture: [u8]) -> Bool {
 
 type Scanner {
   size: Size,
+  wanted: Set<Page>,
   position: Size = 0,  // Everything before this offset has been dealt with.
   jobs: List<Piece> = [],
   job_start: Size = 0,  // Where the job that hasn't ended yet begins.
   pages: Size = 0,      // How many pages that job has so far.
   overrun: Overrun? = none,
+  page_ends: Map<Page, Size> = Map(),
 }
   claim @job_start <= @position <= @size
   claim covers(@jobs, @job_start)
@@ -178,6 +194,7 @@ spec fn Scanner.is_right_for(self, capture: [u8]) -> Bool {
     and rules.has_no_separator(capture, @job_start, @position)
     and @pages == rules.pages_between(capture, @job_start, @position)
     and reports_damage(@overrun, capture, @position)
+    and are_page_ends(@page_ends, capture)
     and (@overrun is not none or not rules.is_in_block(capture, @position))
 }
 
@@ -295,6 +312,8 @@ fn Scanner.eject_page(edit self, end: Size) {
 
   @position = end
   @pages += 1
+  page = Page { piece_start: @job_start, number: @pages }
+  if @wanted.has(page) { @page_ends[page] = end }
 }
 
 // Moves from the start of a raster's header to the end of its image, which may be far beyond the
@@ -345,5 +364,5 @@ fn Scanner.finish(take self) -> Layout {
     pieces.push(Piece { kind: :remainder, start: @job_start, end: @size, pages: @pages })
   }
 
-  Layout { pieces, overrun: @overrun }
+  Layout { pieces, overrun: @overrun, page_ends: take @page_ends }
 }

@@ -1,9 +1,10 @@
 import ./samples { eject, raster, raster_header, separator }
 
-fn scan_bytes(capture: [u8], window_size: WindowSize) -> Layout {
+fn scan_bytes(capture: [u8], window_size: WindowSize, wanted: Set<Page> = Set()) -> Layout {
   scan(
     capture.size,
     window_size,
+    wanted,
     (at, edit window) => window.copy_from(capture[at..at + window.size]),
   )
 }
@@ -96,6 +97,17 @@ test "the largest image is skipped without being read" {
   expect layout == Layout { pieces: [job(0, image_end + 4, pages: 0)], overrun: none }
 }
 
+test "only the pages that are wanted have their ends noted, and only if they're counted" {
+  first = concat(["a", eject, raster(eject), eject, eject, separator])
+  capture = concat([first, eject, raster_header(100), eject])
+  (second_page, in_remainder) =
+    (Page { piece_start: 0, number: 2 }, Page { piece_start: 33, number: 1 })
+  uncounted = [Page { piece_start: 0, number: 4 }, Page { piece_start: 33, number: 2 }]
+  wanted = Set.of([second_page, in_remainder, uncounted[0], uncounted[1]])
+  expect scan_bytes(capture, each(commands.max_size..=capture.size), wanted).page_ends
+    == Map.of_pairs([(second_page, 24), (in_remainder, 38)])
+}
+
 // The spec, read one byte at a time with the whole capture in hand.
 fn plain_layout(capture: [u8]) -> Layout {
   var pieces = List<Piece>(), overrun: Overrun? = none
@@ -166,14 +178,20 @@ test "whatever its images hold, each job gets the pages that were sent" (
   jobs: List<List<List<Fragment>>>,
   slack: u8,
 ) {
-  var capture = List<u8>(), expected = List<Piece>()
+  var capture = List<u8>(), expected = List<Piece>(), page_ends = Map<Page, Size>()
   for pages in jobs {
     start = capture.size
-    for image in pages { capture.extend(concat([raster(capture_of(image)), eject])) }
+    for index, image in pages {
+      capture.extend(concat([raster(capture_of(image)), eject]))
+      page_ends[Page { piece_start: start, number: index + 1 }] = capture.size
+    }
+
     capture.extend(separator)
     expected.push(job(start, capture.size, pages.size))
   }
 
   expect scan_bytes(capture, commands.max_size + slack)
     == Layout { pieces: expected, overrun: none }
+  expect scan_bytes(capture, commands.max_size + slack, Set.of(page_ends.keys()))
+    == Layout { pieces: expected, overrun: none, page_ends }
 }
