@@ -126,7 +126,7 @@ pub fn copy_range<E>(
 
 // A claim can't name the calls of a function parameter, so `add` is only called through this, which
 // records in `written` what it was given. The proofs wouldn't see a call that went round it.
-fn add_chunk<E>(chunk: [u8], add: fn([u8]) fails E, edit written: ProofOnly<List<u8>>) {
+pub fn add_chunk<E>(chunk: [u8], add: fn([u8]) fails E, edit written: ProofOnly<List<u8>>) {
   add(chunk)
   written = proof_only(written + chunk)
 }

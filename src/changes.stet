@@ -49,10 +49,29 @@ pub fn Checksum.add(edit self, bytes: [u8]) { @value = crc.crc64(@value, bytes) 
 // Returns the checksum of the file's first `size` bytes, or of all of it if it's shorter.
 pub fn checksum_of(file: io.File, size: Size) -> Checksum {
   var checksum = Checksum.new(), buffer = List.filled(buffer_size, u8(0))
-  for at in 0..size by buffer_size {
-    count = file.read_at(at, edit buffer[..min(buffer_size, size - at)])
-    checksum.add(buffer[..count])
+  checksum.add_range(file, 0, size, edit buffer)
+  checksum
+}
+
+// Returns `checksum_of` for each of these sizes, from one reading of the file. Adding the bytes
+// between two of them to the first one's checksum gives the second's.
+pub fn checksums_before(file: io.File, offsets: [Size]) -> Map<Size, Checksum> {
+  var checksum = Checksum.new(), buffer = List.filled(buffer_size, u8(0))
+  var checksums = Map<Size, Checksum>(), at: Size = 0
+  for offset in offsets.sorted() {
+    checksum.add_range(file, at, offset, edit buffer)
+    checksums[offset] = checksum
+    at = offset
   }
 
-  checksum
+  checksums
+}
+
+fn Checksum.add_range(edit self, file: io.File, start: Size, end: Size, edit buffer: [u8]) {
+  require buffer.size == buffer_size
+
+  for at in start..end by buffer_size {
+    count = file.read_at(at, edit buffer[..min(buffer_size, end - at)])
+    @add(buffer[..count])
+  }
 }

@@ -1,40 +1,54 @@
 // splitjobs CAPTURE FOLDER
 // splitjobs --list CAPTURE
+// splitjobs --reprint PICKS CAPTURE FILE
 //
 // Writes each job in a capture of the printer's stream to its own file, and prints a table of them.
+// It can also print just the table, or copy chosen jobs and pages to one file.
 must only panic explicitly
 
 import cli
+import file_changes
 import file_trees
 import io
 import system
 import ./captures
 import ./job_files
+import ./new_file
+import ./picks
 import ./report
+import ./reprint
 import ./scanner { Layout }
 
 const exit_damaged = 1
 const exit_refused = 2
 const exit_table_lost = 3
 
-// All that a run ever writes is a new folder. Saving it also removes what a killed run left behind,
-// so captures.open refuses a capture from there.
+// All that a run ever writes is a new folder or a new file. Saving one also removes what a killed
+// run left behind, so captures.open refuses a capture from there.
 claim never uses files except [
   files.read,
   file_trees.save_tree_with,
   file_trees.TreeWriter.add_file,
+  new_file.save,
 ]
 
 claim before file_trees.save_tree_with(_, options, _) { not options.replace_target }
 
-// Cuts a capture of the printer's stream into its jobs, and counts each job's pages.
-data Options {
-  list: Bool,         // only print the table, so give no FOLDER
-  capture: cli.File,  // the captured stream
-  folder: cli.File?,  // a new or empty folder for the job files
+claim before file_changes.with_uncommitted_file_in(_, _, options, _) {
+  options.overwrite is :nothing
 }
 
-Options is cli.Cli { capture as "CAPTURE", folder as "FOLDER" }
+// Cuts a capture of the printer's stream into its jobs, and counts each job's pages.
+data Options {
+  list: Bool,             // only print the table, so give no FOLDER
+  reprint: cli.AnyText?,  // copy jobs and pages, such as 2,4-6,7:3-5,r:1-, to a new FILE
+  capture: cli.File,      // the captured stream
+  target: cli.File?,      // a new or empty folder for the job files, or with --reprint, the FILE
+}
+
+Options is cli.Cli {
+  reprint as "--reprint PICKS", capture as "CAPTURE", target as "FOLDER"
+}
 
 fn complain(exit_code: u8, message: Str) -> u8 {
   io.report(exit_code, "splitjobs: {system.unquoted_line(message)}")
@@ -63,13 +77,20 @@ fn main() -> u8 {
   claim every captures.list(_) failed _ { result == 2 }
   claim after captures.list(_) returned layout { has_reported_damage(layout) }
 
-  options = cli.read<Options>("splitjobs") catch e { return cli.report(e) }
+  claim every reprint.write(_, _, _) returned written { is_exit_code_for(result, written.layout) }
+  claim every reprint.write(_, _, _) failed _ { result == 2 }
+  claim after reprint.write(_, _, _) returned written { has_reported_damage(written.layout) }
+
+  options = cli.read<Options>("splitjobs", reject_repeats: true) catch e { return cli.report(e) }
   capture = options.capture.path()
-  match (options.list, options.folder) {
-    (false, some(folder)) => split(capture, folder.path())
-    (false, none) => refuse_arguments("too few arguments for CAPTURE FOLDER: expected 2")
-    (true, none) => list(capture)
-    (true, some(_)) => refuse_arguments("too many arguments for --list CAPTURE: expected 1")
+  match (options.list, options.reprint, options.target) {
+    (false, none, some(folder)) => split(capture, folder.path())
+    (false, none, none) => refuse_arguments("too few arguments for CAPTURE FOLDER: expected 2")
+    (true, none, none) => list(capture)
+    (true, none, some(_)) => refuse_arguments("too many arguments for --list CAPTURE: expected 1")
+    (false, some(text), some(file)) => reprint_picks(text.text(), capture, file.path())
+    (false, some(_), none) => refuse_arguments("too few arguments for CAPTURE FILE: expected 2")
+    (true, some(_), _) => refuse_arguments("--list and --reprint can't be used together")
   }
 }
 
@@ -84,6 +105,14 @@ fn split(capture: Path, folder: Path) -> u8 {
 fn list(capture: Path) -> u8 {
   layout = captures.list(capture) catch e { return io.report(exit_refused, "splitjobs: {e}") }
   print_report(layout, report.table_of(layout.pieces), "the capture was read")
+}
+
+fn reprint_picks(text: Str, capture: Path, file: Path) -> u8 {
+  written = reprint.write(picks.parse(text), capture, file) catch e {
+    return io.report(exit_refused, "splitjobs: {e}")
+  }
+
+  print_report(written.layout, report.reprint_table(written.rows), "the file was written")
 }
 
 // Reports any damage, prints the table and returns the exit code. `done` says what the run has

@@ -440,6 +440,10 @@ test "each form takes its own arguments" with scenarios {
   (arguments, message) = each(
     ("capture", "too few arguments for CAPTURE FOLDER: expected 2"),
     ("--list capture jobs", "too many arguments for --list CAPTURE: expected 1"),
+    ("--reprint 1 capture", "too few arguments for CAPTURE FILE: expected 2"),
+    ("--list --reprint 1 capture", "--list and --reprint can't be used together"),
+    ("--reprint 1 --list capture again", "--list and --reprint can't be used together"),
+    ("--reprint 1 --reprint 2 capture again", "--reprint was given twice"),
   )
 
   with_capture(three_jobs, () => {
@@ -457,6 +461,7 @@ test "the options refuse the captures that splitting does, in the same words" wi
     refusal = run_command("{capture} jobs")
     expect refusal.exit_code == 2
     expect run_command("--list {capture}") == refusal
+    expect run_command("--reprint 1 {capture} again") == refusal and read_file("again") is none
   })
 }
 
@@ -516,4 +521,101 @@ test "--list refuses a capture that changes" with scenarios {
   with_capture(before, () => expect_one_version(before, after, is_silent, _ => {
     Outcome { run: run_command("--list capture"), files: [] }
   }))
+}
+
+test "a reprint holds the picks in order, and splits into one job for each" with scenarios {
+  second_page = concat(["b", raster(concat([eject, separator])), eject])
+  with_capture(three_jobs, () => {
+    expect run_command("--reprint 2:2-,1,2:2 capture again.prn") == CommandResult {
+      stdout: lines([
+        "pick   offset  bytes  pages",
+        "2:2-3      18     33      2",
+        "1           0     12      1",
+        "2:2-2      18     27      1",
+        "total pages: 4",
+      ]),
+    }
+
+    expected =
+      concat([second_page, "c", eject, separator, "one", eject, separator, second_page, separator])
+    expect scenarios.read_file_bytes("again.prn") == expected
+
+    taken = each("again.prn", "capture")
+    expect run_command("--reprint 1 capture {taken}")
+      == CommandResult { exit_code: 2, stderr: "splitjobs: \"{taken}\": it already exists\n" }
+    expect scenarios.read_file_bytes("again.prn") == expected
+    expect scenarios.read_file_bytes("capture") == three_jobs
+
+    expect run_command("--list again.prn") == CommandResult {
+      stdout: lines([
+        "file          offset  bytes  pages",
+        "job-0001.prn       0     33      2",
+        "job-0002.prn      33     12      1",
+        "job-0003.prn      45     27      1",
+      ]),
+    }
+  })
+}
+
+test "a reprint takes the remainder's pages, and jobs that have none" with scenarios {
+  with_capture(three_jobs, () => {
+    expect run_command("--reprint r:1,0002-,2:1-3 capture again.prn") == CommandResult {
+      stdout: lines([
+        "pick   offset  bytes  pages",
+        "r:1-1      59     10      1",
+        "2          12     43      3",
+        "3          55      4      0",
+        "2:1-3      12     39      3",
+        "total pages: 7",
+      ]),
+    }
+
+    expect scenarios.read_file_bytes("again.prn")
+      == concat(["r", eject, separator, three_jobs[12..59], three_jobs[12..47], separator])
+  })
+}
+
+test "a damaged capture can be reprinted up to the damage" with scenarios {
+  second_page = concat(["q", raster(eject), eject])
+  damaged = concat(["s", raster_header(100), eject, separator])
+  with_capture(concat(["one", eject, separator, "p", eject, second_page, damaged]), () => {
+    expect run_command("--reprint r:3 capture again.prn").exit_code == 2
+    expect run_command("--reprint r:2-,1 capture again.prn") == CommandResult {
+      exit_code: 1,
+      stdout: lines([
+        "pick   offset  bytes  pages",
+        "r:2-2      18     23      1",
+        "1           0     12      1",
+        "total pages: 2",
+      ]),
+      stderr: "splitjobs: the raster header at offset 38 declares 100 bytes, but the capture ends after 9\n",
+    }
+
+    expect scenarios.read_file_bytes("again.prn")
+      == concat([second_page, separator, "one", eject, separator])
+  })
+}
+
+test "a bad pick is quoted, and no file is made" with scenarios {
+  (text, message) = each(
+    ("1,2:3-4", "\"2:3-4\" names a page that isn't there: the table counts 3 pages"),
+    ("04-", "\"04-\" names a job that isn't there: the capture has 3 jobs"),
+    ("1,,2", "\"\" is empty"),
+    ("r", "\"r\" is the remainder, which is unfinished, so pick its pages, as in r:1-"),
+    ("-x", "\"-x\" should look like 7, 7-9, 7-, 7:3, 7:3-5, 7:3- or r:3"),
+    (
+      "99999999999999999999",
+      "\"99999999999999999999\" has a number that's too large for any capture",
+    ),
+  )
+
+  with_capture(three_jobs, () => {
+    expect run_command("--reprint {text} capture again.prn")
+      == CommandResult { exit_code: 2, stderr: "splitjobs: the pick {message}\n" }
+    expect files_on_disk() == ["capture"]
+
+    expect run_command("--reprint 1-1 capture again.prn") == CommandResult {
+      stdout: lines(["pick  offset  bytes  pages", "1          0     12      1", "total pages: 1"]),
+    }
+  })
 }
