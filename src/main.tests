@@ -118,11 +118,11 @@ test "an earlier run's files and the capture are never replaced" with scenarios 
 }
 
 // Kills a run just before one of its file operations, and returns whether it got that far.
-fn kill_run_at(operation: Int) -> Bool {
+fn kill_run_at(operation: Int, command: Str = "capture jobs") -> Bool {
   (_, killed) = sim.pause_at_file_operation(
     operation,
     1m,
-    () => start_command("capture jobs").wait_for_exit(1m),
+    () => start_command(command).wait_for_exit(1m),
     caller => sim.kill(caller),
   )
 
@@ -617,5 +617,138 @@ test "a bad pick is quoted, and no file is made" with scenarios {
     expect run_command("--reprint 1-1 capture again.prn") == CommandResult {
       stdout: lines(["pick  offset  bytes  pages", "1          0     12      1", "total pages: 1"]),
     }
+  })
+}
+
+// A pick, before it's fitted to a capture. Its numbers are taken modulo what there is.
+data Draw { piece: u8, first: u8, more: u8, is_open: Bool, wants_pages: Bool }
+
+// The test knows the answer because it wrote the capture, a page at a time. The last piece is the
+// remainder, and every image ends in half of an eject.
+test "a reprint is just what was picked, and splits into its rows" (
+  jobs: Jobs,
+  draws: List<Draw>,
+  is_damaged: Bool,
+) with scenarios {
+  pieces = (jobs + [[[1], [2]]]).map(images => images.map(image => {
+    concat([raster(concat([separator, eject, image, "\u{1b}PA"])), "GE\u{1b}", eject])
+  }))
+
+  var capture = List<u8>(), starts = List<Int>()
+  for index, pages in pieces {
+    starts.push(capture.size)
+    capture.extend(concat([pages.join([]), "tail"]))
+    if index < jobs.size { capture.extend(separator) }
+  }
+
+  if is_damaged {
+    capture.extend(concat([raster_header(100), eject, separator]))
+  }
+
+  // Each row is its name, its offset, its job in the file and its page count.
+  var texts: List<Text> = ["r:1"]
+  var rows: List<(Text, Int, List<u8>, Int)> = [
+    ("r:1-1", starts[jobs.size], concat([pieces[jobs.size][0], separator]), 1),
+  ]
+  for draw in draws {
+    index = draw.piece % pieces.size
+    pages = pieces[index]
+    if index == jobs.size or (draw.wants_pages and pages.size > 0) {
+      job = if index == jobs.size { "r" } else { "{index + 1}" }
+      first = draw.first % pages.size
+      end = if draw.is_open { pages.size } else { first + 1 + draw.more % (pages.size - first) }
+      texts.push(if draw.is_open { "{job}:{first + 1}-" } else { "{job}:0{first + 1}-{end}" })
+      offset = starts[index] + pages[..first].join([]).size
+      bytes = concat([pages[first..end].join([]), separator])
+      rows.push(("{job}:{first + 1}-{end}", offset, bytes, end - first))
+    } else {
+      end = if draw.is_open { jobs.size } else { index + 1 + draw.more % (jobs.size - index) }
+      texts.push(if draw.is_open { "{index + 1}-" } else { "{index + 1}-{end}" })
+      for i in index..end {
+        rows.push(("{i + 1}", starts[i], copy capture[starts[i]..starts[i + 1]], pieces[i].size))
+      }
+    }
+  }
+
+  with_capture(capture, () => {
+    run = run_command("--reprint {texts.join(",")} capture again")
+    expect run.exit_code == u8(Int(is_damaged))
+      and run.stderr == run_command("--list capture").stderr
+    expect body_of(run.stdout)
+      == rows.map(row => "{row.0} {row.1} {row.2.size} {row.3}")
+        + ["total pages: {rows.sum(row => row.3)}"]
+    expect scenarios.read_file_bytes("again") == rows.flat_map(row => row.2)
+
+    listed = run_command("--list again")
+    expect listed.exit_code == 0 and body_of(listed.stdout).size == rows.size
+    var offset = 0
+    for index, (_, _, bytes, pages) in rows {
+      expect body_of(listed.stdout)[index]
+        == "job-{(index + 1).zero_pad(4)}.prn {offset} {bytes.size} {pages}"
+      offset += bytes.size
+    }
+  })
+}
+
+// A table's lines after its heading, with single spaces.
+fn body_of(printed: Str) -> List<Text> {
+  printed.lines()[1..].map(line => line.words().list().join(" "))
+}
+
+fn reprint_into(text: Str, file: Str) -> Outcome {
+  run = run_command("--reprint {text} capture {file}")
+  Outcome { run, files: [scenarios.read_file_bytes(file)] }
+}
+
+test "a reprint is of one version of a changing capture, or is refused" with scenarios {
+  before = concat(["a", eject, "b", eject, separator, "two", separator])
+  (after, is_silent) = each(
+    (concat([eject, "ab", eject, separator, "two", separator]), true),      // A page moves.
+    (concat(["a", eject, "x", eject, separator, "two", separator]), true),  // Its bytes change.
+    (concat(["a", eject, "b", eject, separator, "new", separator]), true),  // Another job's do.
+    (concat(["a", eject, "bnopage", separator, "to", separator]), true),    // It's gone.
+    (concat([before, separator]), true),
+    (concat([separator]), true),
+    (concat([before]), false),
+  )
+
+  with_capture(before, () => {
+    expect_one_version(before, after, is_silent, file => reprint_into("1:2", file))
+  })
+}
+
+test "a reprint is kept when only its table is lost" with scenarios {
+  with_capture(concat([separator, raster_header(1)]), () => {
+    process = start_command("--reprint 1 capture again")
+    process.close_output()
+    expect process.wait_for_exit(1m) == 3
+    expect process.stderr().contains("the raster header at offset 4 declares 1 byte,")
+    expect read_file("again") == separator
+  })
+}
+
+test "whatever fails, a reprint is whole or isn't there" with scenarios {
+  with_capture(three_jobs, () => scenarios.check_all_or_nothing("--reprint 2:2-,1 capture again"))
+}
+
+test "two reprints to one file act as if one ran after the other" with scenarios {
+  with_capture(three_jobs, () => {
+    scenarios.check_concurrent("--reprint 1 capture again", "--reprint 2:2 capture again", busy: [
+      "busy",
+    ])
+  })
+}
+
+test "a reprint leaves its capture as it was, even if a killed reprint left that behind"
+    with scenarios {
+  with_capture(three_jobs, () => {
+    operation = each(1..=60)
+    was_killed = kill_run_at(operation, "--reprint 1,2 capture again")
+    if operation == 60 { expect not was_killed }  // So no operation was left out.
+
+    file = each(files_on_disk())
+    bytes = scenarios.read_file_bytes(file) else panic("it was just listed")
+    _ = run_command("--reprint 1 {file} again")
+    expect scenarios.read_file_bytes(file) == bytes
   })
 }
