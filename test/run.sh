@@ -38,6 +38,24 @@ expect_exit 0 "$PROGRAM" capture private
 ls -l private/job-0001.prn > listing
 expect_text listing '-rw-------'
 
+# So it does with a reprint, whose file has to be new.
+expect_exit 0 "$PROGRAM" --reprint 2:2,1 capture again
+printf '\033PAGE\033ENDone\033PAGE\033END' | cmp - again
+ls -l again > listing
+expect_text listing '-rw-------'
+: > empty
+ln -s nowhere link
+for taken in again empty link jobs jobs/ /dev/null; do
+  expect_exit 2 "$PROGRAM" --reprint 1 capture "$taken"
+  expect_text err 'it already exists'
+done
+test ! -s empty
+test ! -e nowhere
+
+expect_exit 2 "$PROGRAM" --reprint '' capture unmade
+expect_text err 'the pick "" is empty'
+test ! -e unmade
+
 printf 'ab\033IMG\0\0\1\0abc' > damaged
 expect_exit 1 "$PROGRAM" damaged salvaged
 expect_text err 'at offset 2 declares 256 bytes'
@@ -56,6 +74,7 @@ expect_exit 2 "$PROGRAM" pipe from-pipe
 expect_text err "it's a pipe"
 test ! -e from-pipe
 expect_exit 2 "$PROGRAM" --list pipe
+expect_exit 2 "$PROGRAM" --reprint 1 pipe from-pipe
 
 # Nor must a file that holds more than its size says. Linux gives this one a size of 0.
 if [ -r /proc/version ]; then
