@@ -74,6 +74,10 @@ pub fn confirm_unchanged(
 pub fn scan_file(capture: io.File, size: Size, wanted: Set<Page> = Set()) -> Layout {
   claim never uses files except [files.read]
   claim if succeeds { scanner.covers(result.pieces, size) }
+  claim if succeeds {
+    every i in 0..result.pieces.size - 1 { result.pieces[i].kind is :job }
+  }
+
   claim every contents: List<u8> {
     if io.holds(capture.name, contents) { scanner.windows_came_from(contents) }
   }

@@ -94,22 +94,106 @@ pub data Pages { first: Number, last: Number } where first <= last
 // What goes into one job of a reprint: these pages of the piece, or with none, all of it.
 pub data Selection { source: Source, piece: Piece, pages: Pages? }
 
+spec fn has_job(pieces: [Piece], number: Int) -> Bool {
+  1 <= number <= pieces.size and pieces[number - 1].kind is :job
+}
+
+spec fn Source.is_piece(self, piece: Piece, pieces: [Piece]) -> Bool {
+  match self {
+    :job(number) => has_job(pieces, number) and piece == pieces[number - 1]
+    :remainder => pieces.last() == piece and piece.kind is :remainder
+  }
+}
+
+// Whether the piece is the one that's named, it has those pages, and it's a job if it's taken
+// whole.
+pub spec fn Selection.is_among(self, pieces: [Piece]) -> Bool {
+  @source.is_piece(@piece, pieces)
+    and if @pages is some(pages) { pages.last <= @piece.pages } else { @piece.kind is :job }
+}
+
+// Whether the capture has everything that's named.
+spec fn Choice.is_there(self, pieces: [Piece]) -> Bool {
+  match self {
+    :jobs(span) => has_job(pieces, span.last else span.first)
+    :pages(:job(number), span) => {
+      has_job(pieces, number) and (span.last else span.first) <= pieces[number - 1].pages
+    }
+    :pages(:remainder, span) => {
+      pieces.last() is some(last)
+        and last.kind is :remainder
+        and (span.last else span.first) <= last.pages
+    }
+  }
+}
+
+// Whether these are all that's named, in order, and nothing else.
+spec fn Choice.is_met_by(self, selections: [Selection], pieces: [Piece]) -> Bool {
+  match self {
+    :jobs(span) => {
+      next = span.first + selections.size
+      selections.size > 0
+        and (if span.last is some(last) { next == last + 1 } else { not has_job(pieces, next) })
+        and every i, selection in selections {
+          selection.source is :job(number) and number == span.first + i and selection.pages is none
+        }
+    }
+    :pages(source, span) => {
+      selections is [selection]
+        and selection.source == source
+        and selection.pages is some(pages)
+        and pages.first == span.first
+        and pages.last == (span.last else selection.piece.pages)
+    }
+  }
+}
+
+// Whether these are each pick's selections in turn.
+pub spec fn are_met_by(picks: [Pick], selections: [Selection], pieces: [Piece]) -> Bool {
+  last = picks.last() else return selections.is_empty()
+  any cut in 0..selections.size {
+    are_met_by(picks[..picks.size - 1], selections[..cut], pieces)
+      and last.choice.is_met_by(selections[cut..], pieces)
+  }
+}
+
 // Returns what the picks name, in their order. Fails with the first that names anything that isn't
 // among the capture's pieces.
 pub fn select(picks: [Pick], pieces: [Piece]) -> List<Selection> {
+  proved require every i in 0..pieces.size - 1 { pieces[i].kind is :job }
+  claim succeeds == every pick in picks { pick.choice.is_there(pieces) }
+  claim if succeeds { are_met_by(picks, result, pieces) }
+  claim if succeeds {
+    every selection in result { selection.is_among(pieces) }
+  }
+
   var selections = List<Selection>()
-  for pick in picks {
+  for index, pick in picks {
+    invariant every done in picks[..index] { done.choice.is_there(pieces) }
+    invariant are_met_by(picks[..index], selections, pieces)
+    invariant every selection in selections { selection.is_among(pieces) }
+
     selected = select_one(pick.choice, pieces) catch problem {
       fail BadPick { text: pick.text, problem }
     }
 
+    spec cut = selections.size
     selections.append(selected)
+    prove are_met_by(picks[..index], selections[..cut], pieces)
+      and pick.choice.is_met_by(selections[cut..], pieces)
   }
 
   selections
 }
 
 fn select_one(choice: Choice, pieces: [Piece]) -> List<Selection> {
+  proved require every i in 0..pieces.size - 1 { pieces[i].kind is :job }
+  claim succeeds == choice.is_there(pieces)
+  claim if succeeds { choice.is_met_by(result, pieces) }
+  claim if succeeds {
+    every selection in result { selection.is_among(pieces) }
+  }
+
   jobs = if pieces.last()?.kind == :remainder { pieces.size - 1 } else { pieces.size }
   match choice {
     :jobs(span) => {

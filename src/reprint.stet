@@ -5,6 +5,7 @@ import ./changes { Checksum }
 import ./commands { Command }
 import ./new_file
 import ./picks { Pick, Selection }
+import ./rules
 import ./scanner { Layout, Page }
 
 const separator = Command.end_job.sequence
@@ -25,10 +26,58 @@ pub fn Row.page_count(self) -> Int {
   }
 }
 
+// Whether the row has the bytes of a whole job, or runs from the end of the page before its first
+// to the end of its last.
+spec fn Row.is_right_for(self, capture: [u8]) -> Bool {
+  piece = @selection.piece
+  pages = @selection.pages else return @start == piece.start and @end == piece.end
+  rules.is_page_end(capture, piece.start, pages.last, @end)
+    and if pages.first == 1 {
+      @start == piece.start
+    } else {
+      rules.is_page_end(capture, piece.start, pages.first - 1, @start)
+    }
+}
+
+// The bytes that the row should have in the file.
+spec fn Row.job(self, capture: [u8]) -> [u8] {
+  if @end > capture.size { return [] }
+  if @selection.pages is none {
+    capture[@start..@end]
+  } else {
+    capture[@start..@end] + rules.separator()
+  }
+}
+
+spec fn file_of(rows: [Row], capture: [u8]) -> [u8] { rows.flat_map(row => row.job(capture)) }
+
 pub data Reprint { layout: Layout, rows: List<Row> }
+
+spec fn Reprint.is_right_for(self, capture: [u8]) -> Bool {
+  @layout.is_right_for(capture) and every row in @rows {
+    row.selection.is_among(@layout.pieces) and row.is_right_for(capture)
+  }
+}
 
 // Creates `file` with what was picked. It appears whole or not at all, and replaces nothing.
 pub fn write(picked: [Pick], capture_path: Path, file: Path) -> Reprint {
+  claim if succeeds {
+    picks.are_met_by(picked, result.rows.map(row => row.selection), result.layout.pieces)
+  }
+
+  claim if succeeds { captures.was_read_to_its_end(capture_path, result.layout) }
+  claim every contents: List<u8> {
+    if succeeds and io.holds(capture_path.display(), contents) { result.is_right_for(contents) }
+  }
+
+  // The file is given each row's job in turn.
+  claim copy_rows.calls.size <= 1
+  claim every contents: List<u8> {
+    if succeeds and io.holds(capture_path.display(), contents) {
+      any copy_rows(_, _, _, _) returned written { written == file_of(result.rows, contents) }
+    }
+  }
+
   (capture, metadata) = captures.open(capture_path)
   var reprint: Reprint? = none
   new_file.save(file, metadata.mode, add => {
@@ -54,6 +103,14 @@ pub fn write(picked: [Pick], capture_path: Path, file: Path) -> Reprint {
 // Finds the bytes of each selection. It takes a second scan to find pages, since the first can't
 // know which will be wanted, but one is enough for any number of picks.
 fn locate(capture: io.File, size: Size, selections: [Selection]) -> List<Row> {
+  claim never uses files except [files.read]
+  claim if succeeds { result.map(row => row.selection) == selections }
+  claim every contents: List<u8> {
+    if succeeds and io.holds(capture.name, contents) and contents.size == size {
+      every row in result { row.is_right_for(contents) }
+    }
+  }
+
   var wanted = Set<Page>()
   for selection in selections {
     pages = selection.pages else continue
@@ -72,6 +129,13 @@ fn locate(capture: io.File, size: Size, selections: [Selection]) -> List<Row> {
 }
 
 fn row_for(selection: Selection, page_ends: Map<Page, Size>) -> Row? {
+  claim if result is some(row) { row.selection == selection }
+  claim every capture: List<u8> {
+    if result is some(row) and scanner.are_page_ends(page_ends, capture) {
+      row.is_right_for(capture)
+    }
+  }
+
   piece = selection.piece
   pages = selection.pages else return Row { selection, start: piece.start, end: piece.end }
   start = if pages.first == 1 {
@@ -91,9 +155,17 @@ fn copy_rows<E>(
   checksums: Map<Size, Checksum>,
   add: fn([u8]) fails E,
 ) -> ProofOnly<List<u8>> {
+  claim every contents: List<u8> {
+    if succeeds and io.holds(capture.name, contents) { result == file_of(rows, contents) }
+  }
+
   var buffer = List.filled(captures.copy_buffer_size, u8(0))
   var written: ProofOnly<List<u8>> = proof_only([])
-  for row in rows {
+  for index, row in rows {
+    invariant every contents: List<u8> {
+      if io.holds(capture.name, contents) { written == file_of(rows[..index], contents) }
+    }
+
     var copied = checksum_at(checksums, row.start)
     captures.copy_range(capture, row.start, row.end, edit buffer, add, edit copied, edit written)
     if copied != checksum_at(checksums, row.end) { fail capture.error(:changed) }

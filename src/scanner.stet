@@ -19,7 +19,7 @@ spec fn Overrun.offset(self) -> Int {
 }
 
 // A page of the piece that starts at the offset `piece_start`. Pages count from 1.
-pub data Page { piece_start: Size, number: Size }
+pub data Page { piece_start: Size, number: Int }
 
 // How a capture divides up. The pieces are in order, and only the last can be a remainder.
 // `page_ends` has only the pages that the scan was asked for, since all of them would take memory
@@ -39,7 +39,7 @@ spec fn has_room_for_pages(piece: Piece) -> Bool { 5 * piece.pages <= piece.end 
 
 // Whether a job ends with its first separator, or a remainder has none, and the piece is charged a
 // page for each of its ejects.
-spec fn Piece.is_right_for(self, capture: [u8]) -> Bool {
+pub spec fn Piece.is_right_for(self, capture: [u8]) -> Bool {
   @pages == rules.pages_between(capture, @start, @end) and match @kind {
     :job => @start <= @end - 4
       and rules.is_separator(capture, @end - 4)
@@ -66,7 +66,7 @@ spec fn reports_damage(overrun: Overrun?, capture: [u8], end: Int) -> Bool {
   }
 }
 
-spec fn are_page_ends(page_ends: Map<Page, Size>, capture: [u8]) -> Bool {
+pub spec fn are_page_ends(page_ends: Map<Page, Size>, capture: [u8]) -> Bool {
   every page, end in page_ends {
     rules.is_page_end(capture, page.piece_start, page.number, end)
   }
