@@ -1,4 +1,6 @@
 // Copies the picked jobs and pages of a capture to one file, ready for the printer.
+part proofs/reprint
+
 import io
 import ./captures
 import ./changes { Checksum }
@@ -6,7 +8,7 @@ import ./commands { Command }
 import ./new_file
 import ./picks { Pick, Selection }
 import ./rules
-import ./scanner { Layout, Page }
+import ./scanner { Layout, Page, Piece }
 
 const separator = Command.end_job.sequence
 
@@ -56,6 +58,35 @@ pub data Reprint { layout: Layout, rows: List<Row> }
 spec fn Reprint.is_right_for(self, capture: [u8]) -> Bool {
   @layout.is_right_for(capture) and every row in @rows {
     row.selection.is_among(@layout.pieces) and row.is_right_for(capture)
+  }
+}
+
+spec fn Row.became(self, piece: Piece) -> Bool {
+  piece.kind is :job and piece.size() == @size() and piece.pages == @page_count()
+}
+
+// The harm that a right reprint rules out: a file that the printer reads otherwise than the table
+// says, with jobs run together, a page too many or an image cut short.
+pub proof fn splits_into_its_rows(reprint: Reprint, capture: [u8], split: Layout) {
+  require reprint.is_right_for(capture), split.is_right_for(file_of(reprint.rows, capture))
+  claim split.pieces.size == reprint.rows.size
+    and every i, row in reprint.rows { row.became(split.pieces[i]) }
+  claim split.overrun is none
+
+  spec file = file_of(reprint.rows, capture)
+  prove every row in reprint.rows {
+    row.is_one_job(capture) and row.job(capture).size == row.size()
+  } by {
+    row_is_one_job(row, reprint.layout, capture)
+  }
+
+  rows_read_back(reprint.rows, capture, file, split)
+  if split.pieces.size > reprint.rows.size {
+    prove split.pieces[reprint.rows.size].is_right_for(file)
+  }
+
+  if split.overrun is some(overrun) {
+    rules.block_hides_its_bytes(file, overrun.offset(), file.size)
   }
 }
 

@@ -92,3 +92,13 @@ pub proof fn no_block_adds_a_page(capture: [u8], header: Int, from: Int, to: Int
   pages_add_up(capture, from, header, to)
   pages_add_up(capture, header, block_end, to)
 }
+
+// Whether no raster block or sequence starts before `at` and ends after it.
+pub spec fn is_between_commands(capture: [u8], at: Int) -> Bool {
+  not is_in_block(capture, at)
+    and (every start in at - 4..at { not appears_at(capture, eject(), start) })
+    and every start in at - 3..at {
+      not appears_at(capture, separator(), start)
+        and not appears_at(capture, raster_sequence(), start)
+    }
+}

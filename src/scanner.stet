@@ -12,7 +12,7 @@ pub fn Piece.size(self) -> Int { @end - @start }
 // A raster block that runs past the end of the capture. `offset` is where its header starts.
 pub type Overrun = in_header(offset: Size) | in_image(offset: Size, declared: u32, available: Size)
 
-spec fn Overrun.offset(self) -> Int {
+pub spec fn Overrun.offset(self) -> Int {
   match self {
     :in_header(offset) | :in_image(offset, _, _) => offset
   }
