@@ -168,19 +168,12 @@ pub fn select(picks: [Pick], pieces: [Piece]) -> List<Selection> {
   }
 
   var selections = List<Selection>()
-  for index, pick in picks {
-    invariant every done in picks[..index] { done.choice.is_there(pieces) }
-    invariant are_met_by(picks[..index], selections, pieces)
-    invariant every selection in selections { selection.is_among(pieces) }
-
+  for pick in picks {
     selected = select_one(pick.choice, pieces) catch problem {
       fail BadPick { text: pick.text, problem }
     }
 
-    spec cut = selections.size
     selections.append(selected)
-    prove are_met_by(picks[..index], selections[..cut], pieces)
-      and pick.choice.is_met_by(selections[cut..], pieces)
   }
 
   selections

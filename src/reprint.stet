@@ -81,9 +81,6 @@ pub proof fn splits_into_its_rows(reprint: Reprint, capture: [u8], split: Layout
   }
 
   rows_read_back(reprint.rows, capture, file, split)
-  if split.pieces.size > reprint.rows.size {
-    prove split.pieces[reprint.rows.size].is_right_for(file)
-  }
 
   if split.overrun is some(overrun) {
     rules.block_hides_its_bytes(file, overrun.offset(), file.size)
@@ -192,11 +189,7 @@ fn copy_rows<E>(
 
   var buffer = List.filled(captures.copy_buffer_size, u8(0))
   var written: ProofOnly<List<u8>> = proof_only([])
-  for index, row in rows {
-    invariant every contents: List<u8> {
-      if io.holds(capture.name, contents) { written == file_of(rows[..index], contents) }
-    }
-
+  for row in rows {
     var copied = checksum_at(checksums, row.start)
     captures.copy_range(capture, row.start, row.end, edit buffer, add, edit copied, edit written)
     if copied != checksum_at(checksums, row.end) { fail capture.error(:changed) }

@@ -43,7 +43,6 @@ proof fn row_is_one_job(row: Row, layout: Layout, capture: [u8]) {
     page_is_in_its_piece(capture, piece, pages.last, row.end)
   } else {
     rules.separator_stands_alone(capture, row.end - 4)
-    rules.pages_add_up(capture, row.start, row.end - 4, row.end)
   }
 }
 
@@ -53,12 +52,6 @@ proof fn page_is_in_its_piece(capture: [u8], piece: Piece, number: Int, end: Int
   claim rules.has_no_separator(capture, piece.start, end)
 
   rules.eject_stands_alone(capture, end - 5)
-  if piece.end <= end - 5 {
-    rules.pages_add_up(capture, piece.start, piece.end, end - 5)
-    rules.pages_add_up(capture, piece.start, end - 5, end)
-  }
-
-  prove end - 5 < piece.end
 }
 
 // A row's job is read as that job, wherever it's put outside a block.
@@ -76,7 +69,6 @@ proof fn row_reads_back(row: Row, capture: [u8], file: [u8], at: Int) {
 
   rules.copy_reads_the_same(capture, row.start, file, at, row.body_end() - row.start)
   rules.separator_stands_alone(file, end - 4)
-  rules.pages_add_up(file, at, end - 4, end)
 }
 
 // A file that starts with these rows' jobs has them as its first pieces.
@@ -97,12 +89,7 @@ proof fn rows_read_back(rows: [Row], capture: [u8], file: [u8], layout: Layout) 
   if rows.last() is some(last) {
     spec earlier = rows[..rows.size - 1]
     spec start = file_of(earlier, capture).size
-    prove file_of(rows, capture) == file_of(earlier, capture) + last.job(capture)
     rows_read_back(earlier, capture, file, layout)
     row_reads_back(last, capture, file, start)
-    prove earlier.size < layout.pieces.size
-    spec piece = layout.pieces[earlier.size]
-    prove piece.start == start and piece.is_right_for(file)
-    prove piece.kind is :job and piece.end == end
   }
 }

@@ -40,6 +40,7 @@ pub proof fn print_data_in_window(capture: [u8], window: [u8], base: Int, from: 
       and not appears_at(capture, eject(), at)
       and not appears_at(capture, raster_sequence(), at)
   } by {
+    // The same reason holds for all three, though the prover needs it only once.
     sequence_in_window(capture, window, base, separator(), at)
     sequence_in_window(capture, window, base, eject(), at)
     sequence_in_window(capture, window, base, raster_sequence(), at)
@@ -100,9 +101,6 @@ proof fn copy_starts_the_same(
       if block_end(capture, from + at) > from + size {
         block_hides_its_bytes(capture, from + at, from + size)
       }
-
-      prove at + 8 <= size
-      prove other[to + at + 4..to + at + 8] == capture[from + at + 4..from + at + 8]
     }
 
     pages_add_up(capture, from, from + at, from + count)
@@ -132,15 +130,10 @@ pub proof fn separator_stands_alone(capture: [u8], at: Int) {
   require is_separator(capture, at)
   claim is_between_commands(capture, at), not is_in_block(capture, at + 4)
   claim pages_between(capture, at, at + 4) == 0
-
-  stays_outside_blocks(capture, at, at + 4)
 }
 
 pub proof fn eject_stands_alone(capture: [u8], at: Int) {
   require is_eject(capture, at)
   claim is_between_commands(capture, at + 5), has_no_separator(capture, at, at + 5)
   claim pages_between(capture, at, at + 5) == 1
-
-  stays_outside_blocks(capture, at, at + 5)
-  pages_add_up(capture, at, at + 1, at + 5)
 }
