@@ -8,12 +8,12 @@ must only panic explicitly
 
 import cli
 import file_changes
+import file_details
 import file_trees
 import io
 import system
 import ./captures
 import ./job_files
-import ./new_file
 import ./picks
 import ./report
 import ./reprint
@@ -29,7 +29,11 @@ claim never uses files except [
   files.read,
   file_trees.save_tree_with,
   file_trees.TreeWriter.add_file,
-  new_file.save,
+  file_details.with_parent,
+  file_changes.with_uncommitted_file_in,
+  file_changes.PendingFile.commit,
+  file_changes.remove_if_same_in,
+  system.OpenFile.write_at,
 ]
 
 claim before file_trees.save_tree_with(_, options, _) { not options.replace_target }
@@ -37,6 +41,8 @@ claim before file_trees.save_tree_with(_, options, _) { not options.replace_targ
 claim before file_changes.with_uncommitted_file_in(_, _, options, _) {
   options.overwrite is :nothing
 }
+
+claim before file_changes.remove_if_same_in(_, _, _, _) { file_changes.PendingFile.commit failed _ }
 
 // Cuts a capture of the printer's stream into its jobs, and counts each job's pages.
 data Options {
