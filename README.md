@@ -1,7 +1,8 @@
 # splitjobs
 
 Cuts a capture of the shop printer's command stream into its jobs, writes each job to its own file,
-and prints each job's offset, size and page count.
+and prints each job's offset, size and page count. It can also print just that table, or copy chosen
+jobs and pages to one file for the printer.
 
 ## Running it
 
@@ -21,15 +22,52 @@ two jobs and the start of a third. The second job's image holds a separator, whi
 
 Whatever follows the last separator goes in remainder.prn.
 
+`splitjobs --list CAPTURE` gives the table, damage message and exit code that splitting would, and
+writes no file.
+
+`splitjobs --reprint PICKS CAPTURE FILE` writes the picks to FILE, in the order given. FILE has to be
+new, and is private if the capture is. The two options can't be used together.
+
+    $ ./splitjobs --reprint 2:2-,1 capture again.prn
+    pick   offset  bytes  pages
+    2:2-2      32      9      1
+    1           0     12      1
+    total pages: 2
+
+`offset` is where a row's bytes start in the capture, and `bytes` is its size in FILE. Picks have
+commas between them and no spaces, and may repeat or overlap. Jobs and pages count from 1.
+
+| Pick | Meaning |
+|-|-|
+| `7`, `7-9`, `7-` | Job 7, jobs 7 to 9, or job 7 to the last job. Each is copied byte for byte. |
+| `7:3`, `7:3-5`, `7:3-` | Page 3 of job 7, its pages 3 to 5, or page 3 to its last. A separator is added, so they're a job of their own. |
+| `r:3`, `r:3-5`, `r:3-` | The same for the remainder, which can't be picked whole. |
+
+A page runs from its job's start, or from just after the previous eject, to the end of its own eject.
+What follows a job's last eject is in no page. A pick that's malformed, or names anything that isn't
+there, is quoted and refused.
+
 | Exit code | Meaning |
 |-|-|
-| 0 | The capture was split, with or without a remainder. |
-| 1 | It was split, but a raster block runs past its end. Standard error has the header's offset, and the job that holds it is the remainder. |
-| 2 | It couldn't be split, or the arguments are wrong. |
-| 3 | The files were written, but the table couldn't be printed. |
+| 0 | The capture was split, listed or reprinted, with or without a remainder. |
+| 1 | The same, but a raster block runs past its end. Standard error has the header's offset, and the job that holds it is the remainder. |
+| 2 | It couldn't be done, or the arguments are wrong. No table is printed, and no FILE is made. |
+| 3 | Any files were written, but the table couldn't be printed. |
 
-A 1 GB capture of 1,000 jobs takes about 1.6 s and under 15 MB, where copying and syncing it takes 1 s.
-Memory grows with the number of jobs and not their size: 1.1 million jobs take 30 s and 290 MB.
+A 1 GB capture of 1,000 jobs takes about 1.6 s and under 15 MB to split, where copying and syncing it
+takes 1 s. Listing it takes 0.5 s, and reprinting a few of its pages 0.7 s. Memory grows with the
+number of jobs and not their size: 1.1 million jobs take 30 s and 290 MB to split, and 3 s and 360 MB
+to reprint.
+
+## Limits
+- Picked pages carry nothing over from earlier pages. Anything that those set up is left out.
+- It knows only the shop's command bytes, which are below.
+- Only ejects count as pages, so a half-filled page at the end of a job doesn't.
+- The job files, FILE and FOLDER take the group that any new one would, and not the capture's.
+- A capture that's open for writing is still read, and is refused if it changes. But a program that
+  changes bytes through a memory mapping and changes them back, during a run, can get them cut or
+  counted wrongly with exit code 0.
+- There's no limit on jobs, so tens of millions of them could use up the memory or the disk.
 
 ## The command language
 
@@ -44,7 +82,8 @@ The sequences are set in src/commands.stet. src/rules.stet describes the languag
 proofs to measure the code against.
 
 ## What's proved
-These hold for any capture that doesn't change while it's read, in any run that splits it:
+These hold for any capture that doesn't change while it's read, in any run that splits, lists or
+reprints it:
 - **The cuts.** The jobs and the remainder cover every byte exactly once, in order. Each job ends with
   its first separator that's outside a raster block. The remainder has none, and comes last. A read
   just past the last piece finds nothing more, whatever the file's size says.
@@ -55,28 +94,38 @@ These hold for any capture that doesn't change while it's read, in any run that 
 - **Damage.** A block that runs past the end is found, with its header's offset, and if the header is
   whole, the length that it declares and the bytes that follow it. It's in the remainder, and a
   message is made from those numbers. The exit code is then 1, and otherwise 0, unless it's 3.
-- **The files.** There's one for each job and for the remainder, and it's given just those bytes, so
+- **The files.** In a split, there's one for each job and for the remainder, and it's given just those bytes, so
   joining them gives back the capture. Their names have the width that NOTES.md gives, and sort in
   the capture's order.
+- **The reprint.** Its rows are all the jobs and pages that the picks name, in order, and nothing
+  else. FILE is given just those bytes, with a separator after each pick of pages. Splitting those
+  bytes gives one job for each row, with that row's size and pages, and no remainder or damage.
+  Reading the picks from PICKS is only tested.
 
 And in every run:
 - The scan never panics, always moves forward, and only fails if a read does.
-- The tool writes files only through the library's call that saves a new folder, and never asks it to
-  replace one that has anything in it.
+- The tool writes files only through the library's calls for saving a new folder or a new file. It
+  never asks them to replace a file, or a folder that has anything in it. Listing writes no file.
+- It removes a file itself only after a save of FILE has failed at its last step. That this file is
+  the run's own is only tested.
 
 The proofs assume the claims of Stet's libraries, including that extra/multi_search misses no match.
-The proof about the files' bytes stops at `add_chunk` in src/job_files.stet, which hands them to the
-library and records what it was given. That they then reach the disk is only tested.
+The proofs about the files' bytes stop at `add_chunk` in src/captures.stet, which hands them on to be
+saved and records what it was given. That they then reach the disk is only tested.
 
 ## What's only tested or checked at run time
-- The text of the table and of the messages, and the bytes that end up on the disk. Those are compared
-  with generated captures, and with 12,000 jobs and a 4 GiB image through the built program.
-- That the folder appears whole or not at all after a kill, a power cut, a failing disk or a second
-  run, that no earlier file is replaced, and that a private capture gives private files.
+- The text of the tables and of the messages, and the bytes that end up on the disk. Those are compared
+  with generated captures, and with 12,000 jobs, 9,000 picks and a 4 GiB image through the built
+  program.
+- That the folder or FILE appears whole or not at all after a kill, a power cut, a failing disk or a
+  second run, that no earlier file is replaced, and that a private capture gives private files.
+- That a failed reprint leaves no FILE. If the disk fails just as FILE gets its name, and then can't
+  remove it either, a complete FILE stays with exit code 2.
 - That the capture is left as it was, even if it's among a killed run's files, which a save removes.
-- That a run does split a capture when nothing is wrong. The proofs would allow it to refuse.
+- That a run does split, list or reprint a capture when nothing is wrong. The proofs would allow it to refuse.
 - That exit code 3 means that the table couldn't be printed.
 - Checked at run time: that the capture didn't change. Its size and times have to stay the same, and
-  the bytes that are copied have to match a checksum that's taken before the scan. Tests change it
-  before each file operation, with and without moving its size or times. The check can miss a change
-  that moves no time and is undone before the copy, or that's crafted to keep the checksum.
+  the bytes that are copied, or read again for a listing, have to match a checksum that's taken before
+  the scan. Tests change it before each file operation, with and without moving its size or times. The
+  check can miss a change that moves no time and is undone before the copy, or that's crafted to keep
+  the checksum.
