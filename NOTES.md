@@ -1,7 +1,11 @@
 # Notes
 
 ## Open questions
-None.
+- Should `--replace` ever replace the capture? The ticket says that any regular file is replaced, but
+  it doesn't name rule 5. So a FILE that's the capture is refused, even if it's only a hard link to it.
+- Is exit code 2 right if the disk fails just as the new reprint takes the old one's place? The old
+  one may be gone by then, and removing the new one would break rule 11. So FILE stays, and the message
+  says that it may be either.
 
 ## Rules that must always hold
 1. No byte is lost or repeated. Each is in exactly one job file or in the reported remainder, and
@@ -9,14 +13,18 @@ None.
 2. Nothing inside a raster block ever splits a job or counts as a page.
 3. Every separator and eject outside a raster block counts exactly once, for the job that it's in.
 4. A raster header whose length runs past the end of the capture is reported with its offset.
-5. A run never changes the capture, an earlier run's files or an existing FILE, and never leaves a
-   folder or a FILE that looks complete and isn't.
+5. A run never changes the capture, and never leaves a folder or a FILE that looks complete and isn't.
+   Nor does it change an earlier run's files or an existing FILE, except that `--replace` replaces a
+   FILE that's a regular file.
 6. No capture, however damaged, crashes the tool or makes it hang.
 7. A reprint holds exactly what was picked, in order. Splitting FILE gives one job for each row, with
    that row's bytes and pages, and no remainder or damage.
-8. A pick is never trimmed to fit. With exit code 2, no FILE is made and no table is printed.
+8. A pick is never trimmed to fit. With exit code 2, no FILE is made and no table is printed. A run
+   that's refused leaves an old FILE as it was.
 9. `--list` gives the table, damage message and exit code that splitting would, and writes no file.
 10. Memory doesn't grow with a job's size.
+11. A FILE that's being replaced is always the whole old file or the whole new reprint, even if the run
+    is killed or the disk fails.
 
 ## Other rules
 - Offsets count from 0.
@@ -38,8 +46,14 @@ None.
 - If its group or other users can't read the capture, the same goes for the job files and for FILE.
 - A killed run may leave `.partial-tree-of-FOLDER` beside FOLDER, or a hidden file that ends in
   `.saving~` beside FILE. The next run with that FOLDER or FILE removes it, so a capture or a FILE
-  that has such a name, or is inside such a folder, is refused.
+  that has such a name, or is inside such a folder, is refused. If several runs were replacing FILE
+  at once, a killed one's hidden file may stay until it's removed by hand.
 - FILE's folder has to exist.
-- `--reprint` can be given only once, so that no list of picks is dropped.
+- `--reprint` can be given only once, so that no list of picks is dropped. Nor can `--replace` be
+  repeated.
+- `--replace` puts a new file under FILE's name, even if the old one is read-only. Another hard link
+  to the old one, or a program that has it open, still has the old bytes.
+- If several runs replace one FILE at once, the last to finish wins. If there's no FILE yet, one makes
+  it and the others may be refused, as they are without `--replace`.
 - Only one bad pick is reported: the first that's wrong whatever the capture holds, or else the first
   that names something that isn't there.
