@@ -5,14 +5,31 @@ import file_details
 import file_trees
 import io
 import system
+import unix { Metadata }
 
-// Saves the bytes that `fill` adds, unless anything has that name, even a link. The file is closed
-// to whoever can't read one whose mode is `source_mode`.
-pub fn save<E>(path: Path, source_mode: Int, fill: fn(fn([u8]) fails io.Error) fails E | io.Error) {
-  // The commit checks this too, but only after all the work.
-  if io.stat_no_follow(path) is not none { fail io.error(path, :exists) }
+// Saves the bytes that `fill` adds, unless anything has that name, even a link. With `may_replace`,
+// they can take the place of a regular file other than `source`. Either way, the file is closed to
+// whoever can't read `source`.
+pub fn save<E>(
+  path: Path,
+  source: Metadata,
+  may_replace: Bool,
+  fill: fn(fn([u8]) fails io.Error) fails E | io.Error,
+) {
+  // This is checked at the commit too, but that's only after all the work.
+  is_replacing = io.stat_no_follow(path) is not none
+  if is_replacing {
+    if not may_replace { fail io.error(path, :exists) }
+    confirm_replaceable(path, source)
+  }
 
-  options = file_changes.SaveOptions { mode: mode_like(source_mode), overwrite: :nothing }
+  // A name that's free has to stay free, even with `may_replace`, so that withdrawing this file
+  // can't lose one that came in the meantime.
+  options = file_changes.SaveOptions {
+    mode: mode_like(source.mode),
+    overwrite: if is_replacing { :any_file } else { :nothing },
+  }
+
   file_details.with_parent(path, (folder, name) => {
     if looks_unfinished(folder, name) {
       fail error.other("the file would be among an unfinished run's files, so put it elsewhere")
@@ -26,9 +43,36 @@ pub fn save<E>(path: Path, source_mode: Int, fill: fn(fn([u8]) fails io.Error) f
         size = end
       })
 
-      commit_or_withdraw(pending, folder, name)
+      if is_replacing {
+        confirm_replaceable(path, source)
+        commit_and_keep(pending)
+      } else {
+        commit_or_withdraw(pending, folder, name)
+      }
     })
   })
+}
+
+// Fails if the name belongs to anything but a regular file, or to `source`.
+fn confirm_replaceable(path: Path, source: Metadata) {
+  named = file_details.metadata(path, follow: false) else return
+  match named.kind {
+    :file => if named.is_same_file(source) {
+      fail error.other("{path}: it's the capture, which is never replaced")
+    }
+    :folder => fail io.error(path, :is_folder)
+    :link => fail io.error(path, :link)
+    else => fail io.error(path, :not_file)
+  }
+}
+
+// A commit that fails with `other` may have replaced the old file already. Withdrawing the new one
+// would then leave neither.
+fn commit_and_keep(pending: file_changes.PendingFile) {
+  pending.commit() catch e {
+    if e.reason is not :other { fail e }
+    fail error.other("{e}, so it may be the old file or the new one")
+  }
 }
 
 // A commit can fail after the file has its name, if the folder can't be synced. The name is then

@@ -108,7 +108,7 @@ pub fn write(picked: [Pick], capture_path: Path, file: Path) -> Reprint {
 
   (capture, metadata) = captures.open(capture_path)
   var reprint: Reprint? = none
-  new_file.save(file, metadata.mode, add => {
+  new_file.save(file, metadata, may_replace: false, add => {
     size = capture.size()
     before_scan = changes.checksum_of(capture, size)
     layout = captures.scan_file(capture, size)
