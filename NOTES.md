@@ -49,8 +49,7 @@
   that has such a name, or is inside such a folder, is refused. If several runs were replacing FILE
   at once, a killed one's hidden file may stay until it's removed by hand.
 - FILE's folder has to exist.
-- `--reprint` can be given only once, so that no list of picks is dropped. Nor can `--replace` be
-  repeated.
+- `--reprint` can be given only once, so that no list of picks is dropped.
 - `--replace` puts a new file under FILE's name, even if the old one is read-only. Another hard link
   to the old one, or a program that has it open, still has the old bytes.
 - If several runs replace one FILE at once, the last to finish wins. If there's no FILE yet, one makes

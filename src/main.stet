@@ -1,6 +1,6 @@
 // splitjobs CAPTURE FOLDER
 // splitjobs --list CAPTURE
-// splitjobs --reprint PICKS CAPTURE FILE
+// splitjobs --reprint PICKS [--replace] CAPTURE FILE
 //
 // Writes each job in a capture of the printer's stream to its own file, and prints a table of them.
 // It can also print just the table, or copy chosen jobs and pages to one file.
@@ -48,6 +48,7 @@ claim before file_changes.remove_if_same_in(_, _, _, _) { file_changes.PendingFi
 data Options {
   list: Bool,             // only print the table, so give no FOLDER
   reprint: cli.AnyText?,  // copy jobs and pages, such as 2,4-6,7:3-5,r:1-, to a new FILE
+  replace: Bool,          // with --reprint, replace FILE if it's a regular file
   capture: cli.File,      // the captured stream
   target: cli.File?,      // a new or empty folder for the job files, or with --reprint, the FILE
 }
@@ -83,18 +84,26 @@ fn main() -> u8 {
   claim every captures.list(_) failed _ { result == 2 }
   claim after captures.list(_) returned layout { has_reported_damage(layout) }
 
-  claim every reprint.write(_, _, _) returned written { is_exit_code_for(result, written.layout) }
-  claim every reprint.write(_, _, _) failed _ { result == 2 }
-  claim after reprint.write(_, _, _) returned written { has_reported_damage(written.layout) }
+  claim every reprint.write(_, _, _, _) returned written {
+    is_exit_code_for(result, written.layout)
+  }
+
+  claim every reprint.write(_, _, _, _) failed _ { result == 2 }
+  claim after reprint.write(_, _, _, _) returned written { has_reported_damage(written.layout) }
 
   options = cli.read<Options>("splitjobs", reject_repeats: true) catch e { return cli.report(e) }
+  if options.replace and (options.list or options.reprint is none) {
+    return refuse_arguments("--replace goes only with --reprint, and not with --list or a FOLDER")
+  }
+
   capture = options.capture.path()
   match (options.list, options.reprint, options.target) {
     (false, none, some(folder)) => split(capture, folder.path())
     (false, none, none) => refuse_arguments("too few arguments for CAPTURE FOLDER: expected 2")
     (true, none, none) => list(capture)
     (true, none, some(_)) => refuse_arguments("too many arguments for --list CAPTURE: expected 1")
-    (false, some(text), some(file)) => reprint_picks(text.text(), capture, file.path())
+    (false, some(text), some(file)) =>
+      reprint_picks(text.text(), capture, file.path(), options.replace)
     (false, some(_), none) => refuse_arguments("too few arguments for CAPTURE FILE: expected 2")
     (true, some(_), _) => refuse_arguments("--list and --reprint can't be used together")
   }
@@ -113,8 +122,8 @@ fn list(capture: Path) -> u8 {
   print_report(layout, report.table_of(layout.pieces), "the capture was read")
 }
 
-fn reprint_picks(text: Str, capture: Path, file: Path) -> u8 {
-  written = reprint.write(picks.parse(text), capture, file) catch e {
+fn reprint_picks(text: Str, capture: Path, file: Path, may_replace: Bool) -> u8 {
+  written = reprint.write(picks.parse(text), capture, file, may_replace) catch e {
     return io.report(exit_refused, "splitjobs: {e}")
   }
 

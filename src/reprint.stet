@@ -87,8 +87,9 @@ pub proof fn splits_into_its_rows(reprint: Reprint, capture: [u8], split: Layout
   }
 }
 
-// Creates `file` with what was picked. It appears whole or not at all, and replaces nothing.
-pub fn write(picked: [Pick], capture_path: Path, file: Path) -> Reprint {
+// Creates `file` with what was picked. It appears whole or not at all, and only with `may_replace`
+// can it take another file's place.
+pub fn write(picked: [Pick], capture_path: Path, file: Path, may_replace: Bool) -> Reprint {
   claim if succeeds {
     picks.are_met_by(picked, result.rows.map(row => row.selection), result.layout.pieces)
   }
@@ -108,7 +109,7 @@ pub fn write(picked: [Pick], capture_path: Path, file: Path) -> Reprint {
 
   (capture, metadata) = captures.open(capture_path)
   var reprint: Reprint? = none
-  new_file.save(file, metadata, may_replace: false, add => {
+  new_file.save(file, metadata, may_replace, add => {
     size = capture.size()
     before_scan = changes.checksum_of(capture, size)
     layout = captures.scan_file(capture, size)
