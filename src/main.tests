@@ -869,3 +869,67 @@ test "--replace refuses a folder, a link, a pipe and the capture by any name" wi
     expect scenarios.read_file_bytes("capture") == three_jobs and read_file("outbox/note") == "keep"
   })
 }
+
+const old_reprint =
+  concat(["an old page that's longer than any new reprint here", eject, separator])
+
+// Runs a test's commands on a machine that has `three_jobs` in "capture", and a reprint in "again".
+fn with_old_reprint(scene: fn()) {
+  with_capture(three_jobs, () => {
+    write_file("again", old_reprint)
+    scene()
+  })
+}
+
+test "whatever fails, FILE is the whole old file or the whole new reprint" with scenarios {
+  with_old_reprint(() => scenarios.check_all_or_nothing("--reprint 2:2-,1 --replace capture again"))
+}
+
+test "two runs that replace one file act as if one ran after the other" with scenarios {
+  with_old_reprint(
+    () => scenarios.check_concurrent(
+      "--reprint 1 --replace capture again",
+      "--reprint 2:2 {each("--replace ", "")}capture again",
+    )
+  )
+}
+
+test "of two runs that find no FILE, at least one makes it, and it's whole" with scenarios {
+  with_capture(three_jobs, () => {
+    operation = each(1..=60)
+    (first, second) = sim.pause_at_file_operation(
+      operation,
+      1m,
+      () => run_command("--reprint 1 --replace capture again"),
+      _ => run_command("--reprint 3 --replace capture again"),
+    )
+
+    if operation == 60 { expect second is none }  // So no operation was left out.
+
+    file = scenarios.read_file_bytes("again")
+    expect (first.exit_code == 0 and file == three_jobs[..12])
+      or (second?.exit_code == 0 and file == three_jobs[55..59])
+    expect files_on_disk().sorted() == ["again", "capture"]
+  })
+}
+
+test "a capture that changes during the run leaves the old FILE" with scenarios {
+  with_old_reprint(() => {
+    operation = each(1..=60)
+    (run, change) = sim.pause_at_file_operation(
+      operation,
+      1m,
+      () => run_command("--reprint 1 --replace capture again"),
+      _ => write_file("capture", concat([three_jobs, separator])),
+    )
+
+    if operation == 60 { expect change is none }  // So no operation was left out.
+
+    if run.exit_code == 0 {
+      expect scenarios.read_file_bytes("again") == three_jobs[..12]
+    } else {
+      expect run.exit_code == 2 and run.stdout == "" and run.stderr.contains("changed")
+      expect scenarios.read_file_bytes("again") == old_reprint
+    }
+  })
+}

@@ -66,5 +66,13 @@ def after_the_largest_raster():
         assert file.read() == b"two" + EJECT + SEPARATOR
 
 
+# A short reprint takes the place of a file that's over 4 GiB long.
+def replacing_a_large_file():
+    assert run("--reprint", "1", "--replace", "last", "largest") == ["1 0 12 1", "total pages: 1"]
+    with open("largest", "rb") as file:
+        assert file.read(100) == b"two" + EJECT + SEPARATOR
+
+
 many_picks()
 after_the_largest_raster()
+replacing_a_large_file()

@@ -52,6 +52,35 @@ done
 test ! -s empty
 test ! -e nowhere
 
+# With --replace it may be a regular file, which passes on neither its bytes nor its permissions.
+chmod 444 again
+ln again earlier
+expect_exit 0 "$PROGRAM" --reprint 1 --replace capture again
+printf 'one\033PAGE\033END' | cmp - again
+printf '\033PAGE\033ENDone\033PAGE\033END' | cmp - earlier
+ls -l again > listing
+expect_text listing '-rw-------'
+
+cp capture public
+chmod 644 public
+(umask 027; expect_exit 0 "$PROGRAM" --replace --reprint 1 public again)
+ls -l again > listing
+expect_text listing '-rw-r-----'
+
+mkfifo printer
+ln -s empty link-to-file
+ln capture twin
+for taken in link link-to-file jobs jobs/ empty/ printer /dev/null capture ./capture twin; do
+  expect_exit 2 "$PROGRAM" --reprint 1 --replace capture "$taken"
+  expect_text err "$taken"
+done
+test -L link
+test -L link-to-file
+test -p printer
+test ! -s empty
+test ! -e nowhere
+cmp capture public
+
 expect_exit 2 "$PROGRAM" --reprint '' capture unmade
 expect_text err 'the pick "" is empty'
 test ! -e unmade
@@ -85,3 +114,4 @@ fi
 
 expect_exit 0 "$PROGRAM" --help
 expect_text out usage
+expect_text out --replace
