@@ -23,8 +23,9 @@ const exit_damaged = 1
 const exit_refused = 2
 const exit_table_lost = 3
 
-// All that a run ever writes is a new folder or a new file. Saving one also removes what a killed
-// run left behind, so captures.open refuses a capture from there.
+// All that a run ever writes is a new folder or a new file, though that may take an old file's
+// name. Saving one also removes what a killed run left behind, so captures.open refuses a capture
+// from there.
 claim never uses files except [
   files.read,
   file_trees.save_tree_with,
@@ -38,11 +39,24 @@ claim never uses files except [
 
 claim before file_trees.save_tree_with(_, options, _) { not options.replace_target }
 
+// Nothing is replaced without --replace. With it, the new file inherits nothing from the old one.
 claim before file_changes.with_uncommitted_file_in(_, _, options, _) {
   options.overwrite is :nothing
+    or (options.overwrite is :any_file and was_told_to_replace() and found_name_taken())
 }
 
-claim before file_changes.remove_if_same_in(_, _, _, _) { file_changes.PendingFile.commit failed _ }
+// A run that may have replaced a file removes nothing, since that would leave neither.
+claim before file_changes.remove_if_same_in(_, _, _, _) {
+  file_changes.PendingFile.commit failed _ and not found_name_taken()
+}
+
+spec fn was_told_to_replace() -> Bool {
+  any cli.read<Options>(_, _, _, _, _) returned options { options.replace }
+}
+
+spec fn found_name_taken() -> Bool {
+  any io.stat_no_follow(_) returned found { found is not none }
+}
 
 // Cuts a capture of the printer's stream into its jobs, and counts each job's pages.
 data Options {

@@ -1,6 +1,7 @@
 // Copies the picked jobs and pages of a capture to one file, ready for the printer.
 part proofs/reprint
 
+import file_changes
 import io
 import ./captures
 import ./changes { Checksum }
@@ -105,6 +106,11 @@ pub fn write(picked: [Pick], capture_path: Path, file: Path, may_replace: Bool) 
     if succeeds and io.holds(capture_path.display(), contents) {
       any copy_rows(_, _, _, _) returned written { written == file_of(result.rows, contents) }
     }
+  }
+
+  // A run that's refused, or that stops part of the way, leaves an old file as it was.
+  claim before file_changes.PendingFile.commit(_) {
+    copy_rows returned _ and captures.confirm_unchanged returned _
   }
 
   (capture, metadata) = captures.open(capture_path)
