@@ -26,7 +26,8 @@ Whatever follows the last separator goes in remainder.prn.
 writes no file.
 
 `splitjobs --reprint PICKS CAPTURE FILE` writes the picks to FILE, in the order given. FILE has to be
-new, and is private if the capture is. The two options can't be used together.
+new, unless you add `--replace`, and is private if the capture is. `--list` and `--reprint` can't be
+used together.
 
     $ ./splitjobs --reprint 2:2-,1 capture again.prn
     pick   offset  bytes  pages
@@ -47,11 +48,17 @@ A page runs from its job's start, or from just after the previous eject, to the 
 What follows a job's last eject is in no page. A pick that's malformed, or names anything that isn't
 there, is quoted and refused.
 
+`splitjobs --reprint PICKS --replace CAPTURE FILE` puts the reprint in the place of FILE, if that's a
+regular file, or makes FILE if it isn't there. A folder, a symbolic link, a pipe, a device or the
+capture itself is refused. FILE gets the permissions that a new one would, and is always the whole old
+file or the whole new reprint. A run that's refused leaves the old one, so look at the exit code before
+you print it. `--replace` goes only with `--reprint`, before or after it.
+
 | Exit code | Meaning |
 |-|-|
 | 0 | The capture was split, listed or reprinted, with or without a remainder. |
 | 1 | The same, but a raster block runs past its end. Standard error has the header's offset, and the job that holds it is the remainder. |
-| 2 | It couldn't be done, or the arguments are wrong. No table is printed, and no FILE is made. |
+| 2 | It couldn't be done, or the arguments are wrong. No table is printed, and no FILE is made or replaced, but see Limits. |
 | 3 | Any files were written, but the table couldn't be printed. |
 
 A 1 GB capture of 1,000 jobs takes about 1.6 s and under 15 MB to split, where copying and syncing it
@@ -67,6 +74,10 @@ to reprint.
 - A capture that's open for writing is still read, and is refused if it changes. But a program that
   changes bytes through a memory mapping and changes them back, during a run, can get them cut or
   counted wrongly with exit code 0.
+- If the disk fails just as FILE gets its name, a complete new FILE can stay with exit code 2. That's
+  if it replaced an old one, and the message then says that it may be either, or if it can't be removed.
+- Replacing needs room for both files until it's done. On a disk with no journal, such as FAT, a power
+  cut just as FILE is replaced can lose both.
 - There's no limit on jobs, so tens of millions of them could use up the memory or the disk.
 
 ## The command language
@@ -105,9 +116,12 @@ reprints it:
 And in every run:
 - The scan never panics, always moves forward, and only fails if a read does.
 - The tool writes files only through the library's calls for saving a new folder or a new file. It
-  never asks them to replace a file, or a folder that has anything in it. Listing writes no file.
-- It removes a file itself only after a save of FILE has failed at its last step. That this file is
-  the run's own is only tested.
+  never asks them to replace a folder that has anything in it, nor a file unless it's given
+  `--replace`. Listing writes no file.
+- It asks for a reprint to be given FILE's name only after the copy has finished, and the check that
+  the capture didn't change has passed.
+- It removes a file itself only after a save of FILE has failed at its last step, and never in a run
+  that may have replaced one. That this file is the run's own is only tested.
 
 The proofs assume the claims of Stet's libraries, including that extra/multi_search misses no match.
 The proofs about the files' bytes stop at `add_chunk` in src/captures.stet, which hands them on to be
@@ -118,9 +132,13 @@ saved and records what it was given. That they then reach the disk is only teste
   with generated captures, and with 12,000 jobs, 9,000 picks and a 4 GiB image through the built
   program.
 - That the folder or FILE appears whole or not at all after a kill, a power cut, a failing disk or a
-  second run, that no earlier file is replaced, and that a private capture gives private files.
-- That a failed reprint leaves no FILE. If the disk fails just as FILE gets its name, and then can't
-  remove it either, a complete FILE stays with exit code 2.
+  second run, that no earlier file is replaced without `--replace`, and that a private capture gives
+  private files.
+- That a FILE that's being replaced is the whole old file or the whole new one after any of those, and
+  keeps none of the old one's permissions.
+- That a failed reprint leaves no FILE, or the old one, except as Limits says.
+- Checked at run time: that what `--replace` replaces is a regular file, and isn't the capture. That's
+  checked at the start and again after the copy, so it misses what takes the name during the last sync.
 - That the capture is left as it was, even if it's among a killed run's files, which a save removes.
 - That a run does split, list or reprint a capture when nothing is wrong. The proofs would allow it to refuse.
 - That exit code 3 means that the table couldn't be printed.
