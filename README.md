@@ -93,39 +93,45 @@ The sequences are set in src/commands.stet. src/rules.stet describes the languag
 proofs to measure the code against.
 
 ## What's proved
-These hold for any capture that doesn't change while it's read, in any run that splits, lists or
-reprints it:
+The proofs are about what the tool works out, and the bytes that it hands on to be saved. The steps
+before and after that are only tested:
+- Reading the command line: that a run does the job that you asked for, on the files that you named,
+  with the picks that you typed. So it's only tested that `--list` lists, and does nothing else.
+- Printing the tables and the messages.
+- Getting the bytes onto the disk, under the name FILE or FOLDER. The proofs stop at `add_chunk` in
+  src/captures.stet.
+
+These hold whenever a capture is split, listed or reprinted, if it doesn't change while it's read:
 - **The cuts.** The jobs and the remainder cover every byte exactly once, in order. Each job ends with
-  its first separator that's outside a raster block. The remainder has none, and comes last. A read
-  just past the last piece finds nothing more, whatever the file's size says.
+  its first separator that's outside a raster block. The remainder has none, and comes last. The
+  capture is read to its real end, even if the system gives the wrong size for it.
 - **The pages.** Each job's count, and the remainder's, is the number of its ejects that are outside
   raster blocks.
-- **Raster blocks.** A block is as long as its header declares, wherever it falls in the tool's
-  buffers. No job ends inside one, and nothing in one counts as a page.
-- **Damage.** A block that runs past the end is found, with its header's offset, and if the header is
-  whole, the length that it declares and the bytes that follow it. It's in the remainder, and a
-  message is made from those numbers. The exit code is then 1, and otherwise 0, unless it's 3.
-- **The files.** In a split, there's one for each job and for the remainder, and it's given just those bytes, so
-  joining them gives back the capture. Their names have the width that NOTES.md gives, and sort in
-  the capture's order.
-- **The reprint.** Its rows are all the jobs and pages that the picks name, in order, and nothing
-  else. FILE is given just those bytes, with a separator after each pick of pages. Splitting those
-  bytes gives one job for each row, with that row's size and pages, and no remainder or damage.
-  Reading the picks from PICKS is only tested.
+- **Raster blocks.** A block is as long as its header declares. No job ends inside one, and nothing in
+  one counts as a page.
+- **Damage.** A block that runs past the end is always found, and is in the remainder. The message is
+  made from the right numbers: the header's offset and, if the header is whole, the length that it
+  declares and how many bytes follow it.
+- **The exit code.** It's never 0 for a damaged capture, and never 1 for a sound one. It's 2 if the
+  split, listing or reprint fails.
+- **The files.** A split has a file for each job and for the remainder, with just those bytes, so
+  joining them gives back the capture. Their names sort in the capture's order.
+- **The reprint.** It has all the jobs and pages that the picks name, in order, with a separator after
+  each pick of pages, and nothing else. Splitting it gives one job for each row of its table, with that
+  row's size and pages, and no remainder or damage.
 
 And in every run:
-- The scan never panics, always moves forward, and only fails if a read does.
-- The tool writes files only through the library's calls for saving a new folder or a new file. It
-  never asks them to replace a folder that has anything in it, nor a file unless it's given
-  `--replace`. Listing writes no file.
-- It asks for a reprint to be given FILE's name only after the copy has finished, and the check that
-  the capture didn't change has passed.
-- It removes a file itself only after a save of FILE has failed at its last step, and never in a run
-  that may have replaced one. That this file is the run's own is only tested.
+- The search for jobs and pages never crashes or loops forever, and fails only if a read does.
+- The code that lists a capture writes no file.
+- The tool writes files only through Stet's library for saving a folder or a file. It never asks that
+  to replace a folder that has anything in it, nor a file unless you gave `--replace`.
+- A reprint isn't given FILE's name until it has all been copied, and the check that the capture didn't
+  change has passed. What that check catches is only tested.
+- The tool removes a file only if the last step of saving FILE fails, and never in a run that may have
+  replaced an old FILE. That it removes only its own file is only tested. Apart from that, the library
+  clears away the hidden files of unfinished runs.
 
 The proofs assume the claims of Stet's libraries, including that extra/multi_search misses no match.
-The proofs about the files' bytes stop at `add_chunk` in src/captures.stet, which hands them on to be
-saved and records what it was given. That they then reach the disk is only tested.
 
 ## What's only tested or checked at run time
 - The text of the tables and of the messages, and the bytes that end up on the disk. Those are compared
