@@ -67,3 +67,89 @@ Each of these was seen. All but the last two are named in README.md or NOTES.md.
 - **A split can give exit code 2 and leave a complete FOLDER,** if the sync just after its rename
   fails. The message doesn't say so, and a second try is refused with "it already exists". Limits
   mentions this only for FILE.
+
+## 2027-01-07, a second look (86e44c0)
+Four more bugs, all about where the files go. None gives a wrong cut, count or byte. The code hasn't
+changed since the review above, so its two bugs are still open.
+
+Tried, through the built program, where that review didn't look:
+- Folders and files that are another user's, shared, sticky, unlistable or under a default access list.
+  These ran as root, many with its power to ignore permissions dropped. None ran as another user.
+- Options in every place, `--`, 27 odd or huge picks, paths through links and `..`, and a deleted
+  working folder.
+- Ctrl-C and other signals, and then what a killed run left: linked to, opened up, or used as a place
+  to save. FOLDER and its parent were also filled, moved or swapped for a link during a run.
+- 6,831 runs with a fault injected by strace. They had nine other errors, such as EINTR and EDQUOT, a
+  300-job split, and kills on a disk that lacks an exclusive rename or hard links. FILE and FOLDER
+  were always whole.
+- Short reads and writes, a stalled pipe, socket or terminal for the table, and low limits on open
+  files, file size and memory.
+- A 12 GiB capture, a job of 20 million pages, 1.1 million jobs, and the step to five-digit names.
+
+Not tried: a real power cut, FAT or a network disk.
+
+### Bugs
+All use `printf 'one\033PAGE\033END' > capture`, with umask 022. The first loses data, but is the
+least likely to be met.
+
+**1. A finished split inside a killed run's folder is deleted by a later run, with no warning.**
+
+    top=$PWD
+    strace -o /dev/null -e inject=fsync:signal=KILL:when=1 splitjobs capture jobs
+    (cd .partial-tree-of-jobs/.partial-tree-[0-9]* && splitjobs "$top/capture" kept)
+    splitjobs capture jobs
+
+- Right: `kept` is refused, as a capture or a FILE in that place is, or else it stays. Rule 5 in
+  NOTES.md says that a run doesn't "change an earlier run's files".
+- Seen: the split into `kept` gives exit code 0 and its table. The last run gives exit code 0 too, and
+  `kept` and its job file are gone.
+
+**2. A reprint can't be saved in a drop folder, which the operator may write to but not list.**
+
+    mkdir outbox; chown lp:lp outbox; chmod 1733 outbox
+    capsh --drop=cap_dac_override,cap_dac_read_search -- \
+      -c 'splitjobs --reprint 1 capture outbox/again.prn'
+
+(`capsh` only makes root obey permissions, as any other user has to.)
+
+- Right: exit code 0 and the file. NOTES.md asks only that FILE's folder exists, and a printer's
+  inbox could well be such a folder. With the same rights, `cp capture outbox/again.prn` and
+  `splitjobs capture outbox/jobs` both work.
+- Seen: exit code 2 and `splitjobs: "outbox/again.prn": access is denied`. It's the same with
+  `--replace`, whether or not FILE is there.
+
+**3. An empty FOLDER is refused if another user made it.**
+
+    mkdir jobs; chown lp jobs; chmod 777 jobs
+    splitjobs capture jobs
+
+- Right: the split, since README.md and `--help` ask only for a folder that's "new or empty". If it
+  has to be refused, the message should give the reason.
+- Seen: exit code 2 and `splitjobs: "jobs": it already exists`, just as for a full folder, even for
+  root. After `chown root jobs`, it works.
+
+**4. The next run doesn't always clear away a killed one's folder, and can be blocked by it.**
+
+    strace -o /dev/null -e inject=fsync:signal=KILL:when=1 splitjobs capture jobs
+    chown -R lp .partial-tree-of-jobs    # as if a colleague's run had been killed
+    splitjobs capture jobs
+
+- Right: NOTES.md says "The next run with that FOLDER or FILE removes it". If it can't, the message
+  should name the hidden folder that's in the way.
+- Seen: exit code 2 and `splitjobs: "jobs": it's busy`, on each try, though nothing is running and
+  there's no `jobs`.
+- With `chmod -R g+rX .` in place of the `chown`, the split works. But the killed run's copy of the
+  jobs stays in the hidden folder, through that run and the next, and nothing says so.
+
+### For the owner to decide
+Each of these was seen. README.md or NOTES.md gives the rule behind the first three, but not this result.
+- **A FOLDER that was set up for one group goes to another.** An empty one with mode 2770 and group lp
+  comes back with mode 750 in the operator's group. So lp is shut out, and the operator's group can read
+  the jobs. An access list on it is dropped too, which opened it to a group that the list had shut out.
+- **Swapping CAPTURE and FILE destroys the capture.** `--reprint 1 --replace again.prn capture` gives
+  exit code 0, since the old reprint is a sound capture and any regular file may be replaced.
+- **Running out of memory gives exit code 102,** which README.md doesn't list, and FILE may have been
+  replaced by then. That was `--reprint 1- --replace` of 400,000 jobs under `ulimit -d 180000`.
+- **A split doesn't notice if its files are removed while it works.** `find . -name 'job-000*.prn' -delete`
+  during a split of 100,000 jobs reached into the hidden folder. The run gave exit code 0 and the whole
+  table, with 999 files missing. A reprint whose hidden file is removed gives exit code 2.
