@@ -25,6 +25,7 @@
 10. Memory doesn't grow with a job's size.
 11. A FILE that's being replaced is always the whole old file or the whole new reprint, even if the run
     is killed or the disk fails.
+12. Nobody whom the capture's access list shuts out can read the job files or FILE.
 
 ## Other rules
 - Offsets count from 0.
@@ -44,6 +45,8 @@
 - FOLDER's parent has to exist, and FOLDER can't be `.` or a link. An empty FOLDER is replaced by a
   new one.
 - If its group or other users can't read the capture, the same goes for the job files and for FILE.
+  If it has an access list, whatever that says, they're closed to all but their owner. On NFS 4, every
+  file may have one.
 - A killed run may leave `.partial-tree-of-FOLDER` beside FOLDER, or a hidden file that ends in
   `.saving~` beside FILE. The next run with that FOLDER or FILE removes it, so a capture or a FILE
   that has such a name, or is inside such a folder, is refused. If several runs were replacing FILE

@@ -4,6 +4,7 @@ part proofs/job_files
 import file_trees { TreeWriter }
 import io
 import system
+import ./access
 import ./captures
 import ./changes { Checksum }
 import ./scanner { Layout, Piece }
@@ -33,6 +34,7 @@ pub fn split(capture_path: Path, folder: Path) -> Layout {
   }
 
   (capture, metadata) = captures.open(capture_path)
+  mode = access.mode_for_copy(capture)
   options = system.TreeOptions {
     max_total_bytes: Size.largest(),
     max_entries: Size.largest(),
@@ -46,7 +48,7 @@ pub fn split(capture_path: Path, folder: Path) -> Layout {
     before_scan = changes.checksum_of(capture, size)
     scanned = captures.scan_file(capture, size)
     var copied = Checksum.new()
-    _ = copy_pieces(capture, scanned.pieces, metadata.mode, edit tree, edit copied)
+    _ = copy_pieces(capture, scanned.pieces, mode, edit tree, edit copied)
 
     // This is inside the save, so that nothing is saved if it fails.
     captures.confirm_unchanged(capture, metadata, size, before_scan, after_scan: copied)
@@ -93,8 +95,8 @@ spec fn are_copies(files: [List<u8>], pieces: [Piece], contents: [u8]) -> Bool {
 
 spec fn joined(files: [List<u8>]) -> [u8] { files.flat_map(bytes => bytes) }
 
-// Adds a file for each piece, and returns for proofs the bytes that each was given. `mode` is the
-// capture's, so that the files are private if it is.
+// Adds a file for each piece, and returns for proofs the bytes that each was given. The files are
+// closed to whoever `mode` is.
 fn copy_pieces(
   capture: io.File,
   pieces: [Piece],

@@ -5,14 +5,15 @@ import file_details
 import file_trees
 import io
 import system
-import unix { Metadata }
+import unix
+import ./access
 
 // Saves the bytes that `fill` adds, unless anything has that name, even a link. With `may_replace`,
 // they can take the place of a regular file other than `source`. Either way, the file is closed to
 // whoever can't read `source`.
 pub fn save<E>(
   path: Path,
-  source: Metadata,
+  source: io.File,
   may_replace: Bool,
   fill: fn(fn([u8]) fails io.Error) fails E | io.Error,
 ) {
@@ -26,7 +27,7 @@ pub fn save<E>(
   // A name that's free has to stay free, even with `may_replace`, so that withdrawing this file
   // can't lose one that came in the meantime.
   options = file_changes.SaveOptions {
-    mode: mode_like(source.mode),
+    mode: mode_like(access.mode_for_copy(source)),
     overwrite: if is_replacing { :any_file } else { :nothing },
   }
 
@@ -54,10 +55,10 @@ pub fn save<E>(
 }
 
 // Fails if the name belongs to anything but a regular file, or to `source`.
-fn confirm_replaceable(path: Path, source: Metadata) {
+fn confirm_replaceable(path: Path, source: io.File) {
   named = file_details.metadata(path, follow: false) else return
   match named.kind {
-    :file => if named.is_same_file(source) {
+    :file => if named.is_same_file(file_details.metadata_of(source)) {
       fail error.other("{path}: it's the capture, which is never replaced")
     }
     :folder => fail io.error(path, :is_folder)

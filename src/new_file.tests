@@ -3,12 +3,13 @@ import system { FakeDisk }
 with Fs, Disk, FileInfo, FileControl = FakeDisk.new()
 
 // The source is kept apart, so that the working folder holds only what a test saves.
-fn source_with(mode: Int = 0o644) -> Metadata {
+fn source_with(mode: Int = 0o644) -> io.File {
   if not io.exists("/tmp/source") { io.save("/tmp/source", "source") }
-  Metadata { ..file_details.metadata_of(io.open("/tmp/source")), mode }
+  file_details.chmod("/tmp/source", mode)
+  io.open("/tmp/source")
 }
 
-fn save_parts(path: Path, source: Metadata, may_replace: Bool = false) {
+fn save_parts(path: Path, source: io.File, may_replace: Bool = false) {
   save(path, source, may_replace, add => {
     add("one ")
     add("two")
@@ -41,6 +42,21 @@ test "so is a file that takes the name during the save" {
 test "the file is as private as its source" {
   (source_mode, mode) = each((0o600, 0o600), (0o400, 0o600), (0o640, 0o640), (0o755, 0o644))
   save_parts("new", source_with(source_mode))
+  expect file_details.metadata("new", follow: false)?.mode == mode
+}
+
+test "a source that may have an access list gives no file that others can read" {
+  source = source_with(0o644)
+  (answer, mode): (FileInfo.read_attributes, Int?) = each(
+    (:ok([concat(["user.note"])]), 0o644),
+    (:failed(:unsupported), 0o644),
+    (:ok([concat(["user.note"]), concat(["system.posix_acl_access"])]), 0o600),
+    (:ok([concat(["system.nfs4_acl"])]), 0o600),
+    (:failed(:other), none),
+  )
+
+  FileInfo.read_attributes.answer_next(answer)
+  save_parts("new", source) catch _ {}
   expect file_details.metadata("new", follow: false)?.mode == mode
 }
 
@@ -106,7 +122,7 @@ fn turn_into(path: Path, kind: system.FileKind) {
 test "the source isn't replaced, even if it takes the name during the save" {
   io.save("source", "source")
   io.save("file", "old")
-  source = file_details.metadata_of(io.open("source"))
+  source = io.open("source")
   is_late = each(false, true)
   if not is_late { io.rename("source", "file") }
   expect save("file", source, may_replace: true, add => {
