@@ -933,3 +933,41 @@ test "a capture that changes during the run leaves the old FILE" with scenarios 
     }
   })
 }
+
+const two_jobs_and_a_byte =
+  concat(["one", eject, separator, "a", eject, "b", eject, separator, "r"])
+
+const among_unfinished =
+  "splitjobs: the folder would be among an unfinished run's files, so put it elsewhere\n"
+
+test "a FOLDER inside a killed run's is refused" with scenarios {
+  with_capture(two_jobs_and_a_byte, () => {
+    write_file(".partial-tree-of-jobs/.partial-tree-7/job-0001.prn", "one")
+    write_file("work/note", "keep")
+    before = files_on_disk()
+    folder = each(
+      ".partial-tree-of-jobs/.partial-tree-7/kept",
+      "./work/../.partial-tree-of-jobs/.partial-tree-7/./kept/",
+    )
+
+    expect run_command("capture {folder}")
+      == CommandResult { exit_code: 2, stderr: among_unfinished }
+    expect files_on_disk() == before
+  })
+}
+
+test "a FOLDER that only looks like that, or is reached through one, is used" with scenarios {
+  with_capture(two_jobs_and_a_byte, () => {
+    write_file(".partial-tree-of-jobs/.partial-tree-7/job-0001.prn", "one")
+    write_file("partial-tree-of-jobs/note", "keep")
+    folder = each("kept", "partial-tree-of-jobs/kept", ".partial-tree-of-jobs/../kept")
+    expect run_command("capture {folder}") == CommandResult {
+      stdout: lines([
+        "file           offset  bytes  pages",
+        "job-0001.prn        0     12      1",
+        "job-0002.prn       12     16      2",
+        "remainder.prn      28      1      0",
+      ]),
+    }
+  })
+}
