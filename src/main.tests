@@ -971,3 +971,70 @@ test "a FOLDER that only looks like that, or is reached through one, is used" wi
     }
   })
 }
+
+// Changes or examines the machine's files, as another program would.
+fn on_machine(step: fn() fails io.Error) {
+  scenarios.main_host().run_function(() => {
+    step() catch e { panic("on the machine: {e}") }
+  })
+}
+
+// A way to save the first job of "capture": the command's start, and where under its target that
+// is.
+table Saver    | command: Str                    | job: Str {
+  split        | "capture"                       | "/job-0001.prn"
+  reprint      | "--reprint 1 capture"           | ""
+  with_replace | "--reprint 1 --replace capture" | ""
+}
+
+// Kills a split into "jobs" part of the way, and returns the folder that has its first job.
+fn leave_unfinished_split() -> Text {
+  var operation = 1
+  loop {
+    expect kill_run_at(operation)
+    if files_on_disk().first_where(name => name.ends_with("/job-0001.prn")) is some(job) {
+      return job.trim_suffix("/job-0001.prn")
+    }
+
+    operation += 1
+  }
+}
+
+test "wherever a run saves, and however that's written, no later run clears it away"
+    with scenarios {
+  with_capture(two_jobs, () => {
+    tree = leave_unfinished_split()
+    on_machine(() => {
+      io.make_folders("plain")
+      io.make_folders(system.any_path("{tree}/empty"))
+      file_details.make_symlink(system.any_path("{tree}/empty"), "link")
+    })
+
+    // What's typed, and where that leads.
+    draft = ".again.af7bfe15af02b5cf.saving~"
+    (typed, place): (Text, Text) = each(
+      ("plain/kept", "plain/kept"),
+      (".partial-tree-of-jobs/kept", ".partial-tree-of-jobs/kept"),
+      (".partial-tree-of-other", ".partial-tree-of-other"),
+      (draft, draft),
+      ("{tree}/kept", "{tree}/kept"),
+      ("{tree}/empty", "{tree}/empty"),
+      ("/here/plain/..//{tree}/./kept", "{tree}/kept"),
+      ("link/kept", "{tree}/empty/kept"),
+      ("link/../kept", "{tree}/kept"),
+      ("link", "{tree}/empty"),
+    )
+
+    saver = each(Saver.all)
+    ending = each("", "/", "/.")
+    run = run_command("{saver.command} {typed}{ending}")
+    if typed == "plain/kept" and ending == "" { expect run.exit_code == 0 }
+
+    for later in ["capture jobs", "capture other", "--reprint 1 capture again"] {
+      expect run_command(later).exit_code == 0
+    }
+
+    saved = scenarios.read_file_bytes("{place}{saver.job}")
+    expect saved == if run.exit_code == 0 { two_jobs[..12] } else { none }
+  })
+}

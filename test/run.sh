@@ -81,6 +81,17 @@ test ! -s empty
 test ! -e nowhere
 cmp capture public
 
+# Nothing is saved among an unfinished run's files, even by a plain name from inside them.
+mkdir -p .partial-tree-of-killed/.partial-tree-7
+(
+  cd .partial-tree-of-killed/.partial-tree-7
+  expect_exit 2 "$PROGRAM" ../../capture kept
+  expect_text err unfinished
+  expect_exit 2 "$PROGRAM" --reprint 1 ../../capture kept
+  expect_text err unfinished
+  test ! -e kept
+)
+
 expect_exit 2 "$PROGRAM" --reprint '' capture unmade
 expect_text err 'the pick "" is empty'
 test ! -e unmade
