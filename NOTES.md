@@ -26,6 +26,7 @@
 11. A FILE that's being replaced is always the whole old file or the whole new reprint, even if the run
     is killed or the disk fails.
 12. Nobody whom the capture's access list shuts out can read the job files or FILE.
+13. What one run has saved is never cleared away by another as unfinished.
 
 ## Other rules
 - Offsets count from 0.
@@ -48,9 +49,10 @@
   If it has an access list, whatever that says, they're closed to all but their owner. On NFS 4, every
   file may have one.
 - A killed run may leave `.partial-tree-of-FOLDER` beside FOLDER, or a hidden file that ends in
-  `.saving~` beside FILE. The next run with that FOLDER or FILE removes it, so a capture or a FILE
-  that has such a name, or is inside such a folder, is refused. If several runs were replacing FILE
-  at once, a killed one's hidden file may stay until it's removed by hand.
+  `.saving~` beside FILE. The next run with that FOLDER or FILE removes it, except as README.md's Limits
+  says. So a capture, a FOLDER or a FILE that has such a name, or is inside such a folder, is refused,
+  however its path is written. If several runs were replacing FILE at once, a killed one's hidden file
+  may stay until it's removed by hand.
 - FILE's folder has to exist.
 - `--reprint` can be given only once, so that no list of picks is dropped.
 - `--replace` puts a new file under FILE's name, even if the old one is read-only. Another hard link

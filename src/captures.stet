@@ -1,10 +1,10 @@
 // Reads a capture's file, and refuses one that can't be relied on.
 import error
-import file_trees
 import io
 import unix { Metadata }
 import ./changes { Checksum }
 import ./scanner { Layout, Page }
+import ./unfinished
 
 const scan_window_size = 1 << 16
 pub const copy_buffer_size = 1 << 18
@@ -54,7 +54,7 @@ fn is_in_unfinished_save(path: Path) -> Bool {
     path.display()
   }
 
-  full_path.split('/').any(name => file_trees.is_unfinished(name))
+  unfinished.is_on_path(full_path)
 }
 
 // Fails if the capture may have changed since it was opened, or holds more than the `size` bytes

@@ -3,10 +3,10 @@ part proofs/job_files
 
 import file_trees { TreeWriter }
 import io
-import system
 import ./access
 import ./captures
 import ./changes { Checksum }
+import ./new_folder
 import ./scanner { Layout, Piece }
 
 const min_digits = 4
@@ -35,15 +35,8 @@ pub fn split(capture_path: Path, folder: Path) -> Layout {
 
   (capture, metadata) = captures.open(capture_path)
   mode = access.mode_for_copy(capture)
-  options = system.TreeOptions {
-    max_total_bytes: Size.largest(),
-    max_entries: Size.largest(),
-    mode: 0o666,
-    allow_empty_target: true,
-  }
-
   var layout: Layout? = none
-  file_trees.save_tree_with(folder, options, (edit tree) => {
+  new_folder.save(folder, (edit tree) => {
     size = capture.size()
     before_scan = changes.checksum_of(capture, size)
     scanned = captures.scan_file(capture, size)

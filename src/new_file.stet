@@ -2,11 +2,10 @@
 import error
 import file_changes
 import file_details
-import file_trees
 import io
 import system
-import unix
 import ./access
+import ./unfinished
 
 // Saves the bytes that `fill` adds, unless anything has that name, even a link. With `may_replace`,
 // they can take the place of a regular file other than `source`. Either way, the file is closed to
@@ -32,7 +31,7 @@ pub fn save<E>(
   }
 
   file_details.with_parent(path, (folder, name) => {
-    if looks_unfinished(folder, name) {
+    if unfinished.would_hold(path, folder.handle) {
       fail error.other("the file would be among an unfinished run's files, so put it elsewhere")
     }
 
@@ -90,13 +89,6 @@ fn remove_if_it_is(file: system.OpenFile, folder: io.Folder, name: Str) {
   if named.is_same_file(file_details.metadata_of(file)) {
     file_changes.remove_if_same_in(folder, name, named)
   }
-}
-
-// Whether a later save could take this file for a killed run's, and remove it.
-fn looks_unfinished(folder: io.Folder, name: Str) -> Bool {
-  // Not every system can give an open folder's full path.
-  full_path = if FileInfo.real_path_of(folder.handle) is :ok(path) { path } else { folder.name }
-  "{full_path}/{name}".split('/').any(part => file_trees.is_unfinished(part))
 }
 
 // The umask is taken off this later.
