@@ -3,6 +3,7 @@ import file_details
 import io
 import sim
 import system
+import unix { Metadata }
 import server/scenarios { CommandResult, read_file, run_command, start_command, write_file }
 import ./samples { eject, raster, raster_header, separator }
 
@@ -1036,5 +1037,32 @@ test "wherever a run saves, and however that's written, no later run clears it a
 
     saved = scenarios.read_file_bytes("{place}{saver.job}")
     expect saved == if run.exit_code == 0 { two_jobs[..12] } else { none }
+  })
+}
+
+const lp = 7
+
+fn metadata_at(path: Path) -> Metadata? {
+  var found: Metadata? = none
+  on_machine(() => { found = file_details.metadata(path, follow: false) })
+  found
+}
+
+test "an empty FOLDER whose group or owner would change is left as it is" with scenarios {
+  with_capture(two_jobs, () => {
+    (user, group, lost): (Int?, Int?, Str) = each((none, lp, "group"), (lp, none, "owner"))
+    on_machine(() => {
+      io.make_folders("jobs")
+      file_details.chown("jobs", user, group)
+      file_details.chmod("jobs", 0o2770)
+    })
+
+    before = metadata_at("jobs")
+    expect run_command("capture jobs") == CommandResult {
+      exit_code: 2,
+      stderr: "splitjobs: \"jobs\": a split replaces the empty folder, and wouldn't keep its {lost}, so name a new folder inside it\n",
+    }
+
+    expect metadata_at("jobs") == before and files_on_disk() == ["capture"]
   })
 }
