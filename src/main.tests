@@ -1066,3 +1066,50 @@ test "an empty FOLDER whose group or owner would change is left as it is" with s
     expect metadata_at("jobs") == before and files_on_disk() == ["capture"]
   })
 }
+
+test "another user's FOLDER that has files in it already exists, like any other" with scenarios {
+  with_capture(two_jobs, () => {
+    write_file("jobs/job-0001.prn", "earlier")
+    on_machine(() => file_details.chown("jobs", each(none, lp), lp))
+    expect run_command("capture jobs")
+      == CommandResult { exit_code: 2, stderr: "splitjobs: \"jobs\": it already exists\n" }
+  })
+}
+
+test "an empty FOLDER that goes to another group during the copy is left as it is" with scenarios {
+  with_capture(two_jobs, () => {
+    is_there_at_first = each(false, true)
+    var operation = 1
+    loop {
+      folder: Path = "./jobs-{operation}"
+      if is_there_at_first { on_machine(() => io.make_folders(folder)) }
+      (run, was_given) = sim.pause_at_file_operation(
+        operation,
+        1m,
+        () => run_command("capture jobs-{operation}"),
+        _ => {
+          is_copying =
+            files_on_disk().any(name => name.starts_with(".partial") and name.ends_with(".prn"))
+
+          if is_copying {
+            on_machine(() => {
+              io.make_folders(folder)
+              file_details.chown(folder, none, lp)
+            })
+          }
+
+          is_copying
+        },
+      )
+
+      expect was_given is not none  // The copy begins before the run ends.
+      if was_given == true {
+        expect run.exit_code == 2 and metadata_at(folder)?.group == lp
+        break
+      }
+
+      expect run.exit_code == 0
+      operation += 1
+    }
+  })
+}
