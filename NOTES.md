@@ -44,7 +44,8 @@
 - A run waits up to 20 ms for a capture that was only just written, or about 2 s on a disk that keeps
   only whole seconds, so that a further change would show in its times.
 - FOLDER's parent has to exist, and FOLDER can't be `.` or a link. An empty FOLDER is replaced by a
-  new one.
+  new one, with its permissions less the umask. It's refused unless the new one gets the same owner,
+  group and access lists. That includes a default list, and a list that only the new one would have.
 - If its group or other users can't read the capture, the same goes for the job files and for FILE.
   If it has an access list, whatever that says, they're closed to all but their owner. On NFS 4, every
   file may have one.

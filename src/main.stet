@@ -14,6 +14,7 @@ import io
 import system
 import ./captures
 import ./job_files
+import ./new_folder
 import ./picks
 import ./report
 import ./reprint
@@ -28,6 +29,7 @@ const exit_table_lost = 3
 // from there.
 claim never uses files except [
   files.read,
+  new_folder.open_to_read,
   file_trees.save_tree_with,
   file_trees.TreeWriter.add_file,
   file_details.with_parent,

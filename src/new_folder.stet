@@ -1,13 +1,24 @@
 // Saves a folder that's new and whole, or not at all.
 import error
+import file_details
 import file_trees { TreeWriter }
 import io
 import system
 import unix
+import ./access { Rights }
 import ./unfinished
 
-// Saves the files that `fill` adds. They can take the place of an empty folder, but of nothing
-// else.
+const max_name_size = 255
+const set_group_id = 0o2000
+
+table Right   | noun: LogLine {
+  owner       | "owner"
+  group       | "group"
+  access_list | "access list"
+}
+
+// Saves the files that `fill` adds. They can take the place of an empty folder, if the new one has
+// the same owner, group and access lists, but of nothing else.
 pub fn save<E>(path: Path, fill: fn(edit TreeWriter) fails E | error.Error) {
   parent = open_parent(path)
   if unfinished.would_hold(path, parent) {
@@ -21,7 +32,81 @@ pub fn save<E>(path: Path, fill: fn(edit TreeWriter) fails E | error.Error) {
     allow_empty_target: true,
   }
 
-  file_trees.save_tree_with(path, options, fill)
+  file_trees.save_tree_with(path, options, (edit tree) => {
+    confirm_rights_are_kept(path, parent)
+    fill(edit tree)
+    confirm_rights_are_kept(path, parent)
+  }) catch error.Error(e) {
+    // The library refuses another user's folder itself, but only says that it exists.
+    if e.code == "exists" and may_be_empty_and_anothers(path) { fail not_kept(path, :owner) }
+    fail e
+  }
+}
+
+fn not_kept(path: Path, right: Right) -> error.Error {
+  error.other(
+    "{path}: a split replaces the empty folder, and wouldn't keep its {right.noun}, so name a new folder inside it"
+  )
+}
+
+fn may_be_empty_and_anothers(path: Path) -> Bool {
+  found = file_details.metadata(path, follow: false) else return false
+  if found.kind is not :folder or found.user == Process.user() { return false }
+  io.list_names(path).is_empty() catch io.Error { reason: :denied, .. } { true }
+}
+
+// Fails if the folder that's being built would replace an empty one whose rights are different.
+fn confirm_rights_are_kept(path: Path, parent: system.OpenFile) {
+  name = path.name() else return
+  if io.stat_no_follow(path)?.kind != :folder { return }
+  folder = io.Folder.open_to_read(path)
+  if not folder.list_names().is_empty() { return }
+
+  before = access.rights_of(folder)
+  after = new_rights(path, parent, name)
+  if after.user != before.user { fail not_kept(path, :owner) }
+  if after.group != before.group { fail not_kept(path, :group) }
+  if after.lists != before.lists { fail not_kept(path, :access_list) }
+}
+
+// Returns the rights of the folder that's being built. They depend on the disk and on what `parent`
+// hands down, so they're read from that folder, which is inside a hidden one beside `path`.
+fn new_rights(path: Path, parent: system.OpenFile, name: system.FileName) -> Rights {
+  hidden_name = concat([".partial-tree-of-", name.bytes])
+  if hidden_name.size > max_name_size { return usual_rights_in(parent) }
+
+  var hidden = open_to_read(path, parent, hidden_name)
+
+  // If a killed run's hidden folder can't be removed, the library makes another inside it.
+  inner_name = system.decode_file_name(hidden_name)
+  while hidden.exists(inner_name) { hidden = hidden.subfolder(inner_name) }
+
+  tree = hidden.list().first_where(entry => entry.stat.kind is :folder)
+    else fail io.error(path, :changed)
+  access.rights_of(hidden.subfolder(tree.name))
+}
+
+// Opens a folder that the save of `path` has made beside it, which the limits allow only by way of
+// `parent`.
+fn open_to_read(path: Path, parent: system.OpenFile, name: [u8]) -> io.Folder {
+  claim never uses files except [files.read, Disk.open, file_details.folder_of]
+  claim before Disk.open(_, mode, _) { mode is :read }
+
+  match Disk.open(parent.entry(name), :read, :private) {
+    :ok(handle) => file_details.folder_of(io.File.of(handle, path.display()))
+    :failed(reason) => fail io.error(path, reason)
+  }
+}
+
+// With a very long name, the hidden folder has one that can't be worked out, so this goes by what
+// most disks do.
+fn usual_rights_in(parent: system.OpenFile) -> Rights {
+  metadata = file_details.metadata_of(parent)
+  hands_down_group = (metadata.mode & set_group_id) != 0
+  Rights {
+    user: Process.user(),
+    group: if hands_down_group { metadata.group } else { Process.group() },
+  }
 }
 
 // Unlike file_details.with_parent, this works for a path that ends in a slash, and in a folder that
