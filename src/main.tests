@@ -1113,3 +1113,37 @@ test "an empty FOLDER that goes to another group during the copy is left as it i
     }
   })
 }
+
+test "whichever call fails, exit code 2 means that nothing was saved, or says that it may have been"
+    with scenarios {
+  with_capture(two_jobs, () => {
+    saver = each(Saver.all)
+    if saver is :with_replace { write_file("out", "old") }
+    before = scenarios.read_file_bytes("out{saver.job}")
+
+    // One call fails, or it and those that follow.
+    failing_call = each(0..=200)
+    failures = [failing_call] + List.filled(each(0, 50), 0)
+    scenarios.main_host().edit_disk(disk => { disk.failing_calls = copy failures })
+    run = run_command("{saver.command} out")
+    unused = scenarios.main_host().edit_disk(disk => replace(edit disk.failing_calls, []))
+    if failing_call == 200 { expect unused.size == failures.size }  // So no call was left out.
+
+    after = scenarios.read_file_bytes("out{saver.job}")
+    if run.exit_code == 0 {
+      expect after == two_jobs[..12]
+    } else {
+      expect run.exit_code == 2 and run.stdout == ""
+      if after != before {
+        expect after == two_jobs[..12]
+        expect run.stderr.ends_with(
+          if before is none {
+            "so it may have been saved\n"
+          } else {
+            "the old file or the new one\n"
+          }
+        )
+      }
+    }
+  })
+}

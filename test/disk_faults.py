@@ -1,7 +1,9 @@
 #!/usr/bin/env python3
 # Makes the built program's system calls fail, by strace. With exit code 2, either nothing was saved
 # or replaced, or the message says that it may have been.
+import itertools
 import os
+import re
 import shutil
 
 from helpers import JOB, run, skip, write
@@ -33,3 +35,51 @@ for is_there in False, True:
 result = run("capture", "jobs", under=strace("-P", os.getcwd(), "-e", "inject=fsync:error=EIO"))
 assert result.returncode == 2 and read("jobs/job-0001.prn") == JOB, result
 assert "so it may have been saved" in result.stderr, result
+
+# The same for any call that a run makes on a file, whether it fails once or from then on.
+CALLS = (
+    "close fsync renameat renameat2 unlinkat linkat mkdirat openat2 newfstatat statx fcntl "
+    "getdents64 pwrite64"
+).split()
+
+# Each way to save: the arguments, what's in place beforehand, and the file that has the job.
+REPRINT = ["--reprint", "1", "capture", "place/out"]
+SAVES = [
+    (["capture", "place/out"], lambda: None, "place/out/job-0001.prn"),
+    (["capture", "place/out"], lambda: os.mkdir("place/out"), "place/out/job-0001.prn"),
+    (REPRINT, lambda: None, "place/out"),
+    (["--replace", *REPRINT], lambda: write("place/out", b"old"), "place/out"),
+]
+
+
+def check(arguments, prepare, file, options):
+    shutil.rmtree("place", ignore_errors=True)
+    os.mkdir("place")
+    prepare()
+    before = read(file) if os.path.exists(file) else None
+    result = run(*arguments, under=["strace", "-o", "calls", *options])
+    after = read(file) if os.path.exists(file) else None
+    assert after in (before, JOB), (after, result)
+    if after == JOB and result.returncode == 2:
+        assert re.search("may have been saved|may be the old file or the new", result.stderr), result
+    if result.returncode == 0:
+        assert after == JOB, result
+    return read("calls").decode().splitlines()
+
+
+for save in SAVES:
+    # This starts at the last write, since what fails before that can't have been saved.
+    calls = [line.partition("(")[0] for line in check(*save, [])]
+    last_write = len(calls) - 1 - calls[::-1].index("pwrite64")
+    for at in range(last_write, len(calls)):
+        if calls[at] in CALLS:
+            count = calls[: at + 1].count(calls[at])
+            for error, lasts in ("EIO", ""), ("EIO", "+"), ("ENOSPC", ""):
+                check(*save, ["-e", f"inject={calls[at]}:error={error}:when={count}{lasts}"])
+
+# A new FILE is withdrawn if its folder can't be synced, but that can fail too.
+for call, error in itertools.product(("unlinkat", "newfstatat"), ("EIO", "EROFS")):
+    faults = ["-e", "inject=fsync:error=EIO:when=2+"]
+    calls = [line.partition("(")[0] for line in check(*SAVES[2], faults)]
+    count = calls[: calls.index("renameat2")].count(call) + 1
+    check(*SAVES[2], [*faults, "-e", f"inject={call}:error={error}:when={count}+"])
