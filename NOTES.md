@@ -1,11 +1,7 @@
 # Notes
 
 ## Open questions
-- Should `--replace` ever replace the capture? The ticket says that any regular file is replaced, but
-  it doesn't name rule 5. So a FILE that's the capture is refused, even if it's only a hard link to it.
-- Is exit code 2 right if the disk fails just as the new reprint takes the old one's place? The old
-  one may be gone by then, and removing the new one would break rule 11. So FILE stays, and the message
-  says that it may be either.
+None.
 
 ## Rules that must always hold
 1. No byte is lost or repeated. Each is in exactly one job file or in the reported remainder, and
@@ -15,12 +11,13 @@
 4. A raster header whose length runs past the end of the capture is reported with its offset.
 5. A run never changes the capture, and never leaves a folder or a FILE that looks complete and isn't.
    Nor does it change an earlier run's files or an existing FILE, except that `--replace` replaces a
-   FILE that's a regular file.
+   FILE that's a regular file. It never replaces the capture, even through a hard link.
 6. No capture, however damaged, crashes the tool or makes it hang.
 7. A reprint holds exactly what was picked, in order. Splitting FILE gives one job for each row, with
    that row's bytes and pages, and no remainder or damage.
-8. A pick is never trimmed to fit. With exit code 2, no FILE is made and no table is printed. A run
-   that's refused leaves an old FILE as it was.
+8. A pick is never trimmed to fit. With exit code 2, no table is printed, and either nothing was saved
+   or replaced, or the message says that it may have been. A run that's refused leaves an old FILE as
+   it was.
 9. `--list` gives the table, damage message and exit code that splitting would, and writes no file.
 10. Memory doesn't grow with a job's size.
 11. A FILE that's being replaced is always the whole old file or the whole new reprint, even if the run
@@ -55,6 +52,9 @@
   however its path is written. If several runs were replacing FILE at once, a killed one's hidden file
   may stay until it's removed by hand.
 - FILE's folder has to exist.
+- If the disk fails just as FILE is replaced, the exit code is 2, and the message says that it may be
+  either file. A new FILE is removed again if that's possible, and a FOLDER stays. Once FILE is synced,
+  a failure to close it doesn't count.
 - `--reprint` can be given only once, so that no list of picks is dropped.
 - `--replace` puts a new file under FILE's name, even if the old one is read-only. Another hard link
   to the old one, or a program that has it open, still has the old bytes.

@@ -9,7 +9,7 @@ import ./unfinished
 
 // Saves the bytes that `fill` adds, unless anything has that name, even a link. With `may_replace`,
 // they can take the place of a regular file other than `source`. Either way, the file is closed to
-// whoever can't read `source`.
+// whoever can't read `source`. A failure that may leave the new file says so.
 pub fn save<E>(
   path: Path,
   source: io.File,
@@ -30,6 +30,7 @@ pub fn save<E>(
     overwrite: if is_replacing { :any_file } else { :nothing },
   }
 
+  var is_saved = false
   file_details.with_parent(path, (folder, name) => {
     if unfinished.would_hold(path, folder.handle) {
       fail error.other("the file would be among an unfinished run's files, so put it elsewhere")
@@ -49,8 +50,13 @@ pub fn save<E>(
       } else {
         commit_or_withdraw(pending, folder, name)
       }
+
+      is_saved = true
     })
-  })
+  }) catch e {
+    // Once the file and its name are synced, a failure to close them loses nothing.
+    if not is_saved { fail e }
+  }
 }
 
 // Fails if the name belongs to anything but a regular file, or to `source`.
@@ -79,7 +85,10 @@ fn commit_and_keep(pending: file_changes.PendingFile) {
 // taken away again, so that a failed save leaves no file. Any other file of that name stays.
 fn commit_or_withdraw(pending: file_changes.PendingFile, folder: io.Folder, name: Str) {
   pending.commit() catch e {
-    remove_if_it_is(pending.file, folder, name)
+    remove_if_it_is(pending.file, folder, name) catch _ {
+      fail error.other("{e}, so it may have been saved")
+    }
+
     fail e
   }
 }

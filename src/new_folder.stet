@@ -18,7 +18,8 @@ table Right   | noun: LogLine {
 }
 
 // Saves the files that `fill` adds. They can take the place of an empty folder, if the new one has
-// the same owner, group and access lists, but of nothing else.
+// the same owner, group and access lists, but of nothing else. A failure that may leave the
+// new folder says so.
 pub fn save<E>(path: Path, fill: fn(edit TreeWriter) fails E | error.Error) {
   parent = open_parent(path)
   if unfinished.would_hold(path, parent) {
@@ -32,11 +33,15 @@ pub fn save<E>(path: Path, fill: fn(edit TreeWriter) fails E | error.Error) {
     allow_empty_target: true,
   }
 
+  var is_filled = false
   file_trees.save_tree_with(path, options, (edit tree) => {
     confirm_rights_are_kept(path, parent)
     fill(edit tree)
     confirm_rights_are_kept(path, parent)
+    is_filled = true
   }) catch error.Error(e) {
+    if is_filled and not e.had_no_effect() { fail error.other("{e}, so it may have been saved") }
+
     // The library refuses another user's folder itself, but only says that it exists.
     if e.code == "exists" and may_be_empty_and_anothers(path) { fail not_kept(path, :owner) }
     fail e
