@@ -6,7 +6,7 @@ import os
 import re
 import shutil
 
-from helpers import JOB, run, skip, write
+from helpers import JOB, read, run, skip, write
 
 if not shutil.which("strace") or run("--help", under=["strace", "-o", os.devnull]).returncode != 0:
     skip("strace can't run here")
@@ -14,11 +14,6 @@ if not shutil.which("strace") or run("--help", under=["strace", "-o", os.devnull
 
 def strace(*options):
     return ["strace", "-o", os.devnull, *options]
-
-
-def read(path):
-    with open(path, "rb") as file:
-        return file.read()
 
 
 write("capture", JOB)

@@ -1,6 +1,7 @@
 # What the scripts on permissions and disk faults share.
 import errno
 import os
+import shutil
 import struct
 import subprocess
 import sys
@@ -11,6 +12,11 @@ LP = 7  # Any user and group that aren't ours will do.
 # An access list is a list of (kind, id, permissions), in this order of kinds.
 OWNER, USER, OWN_GROUP, GROUP, MASK, OTHERS = 1, 2, 4, 8, 16, 32
 ACCESS, DEFAULT = "system.posix_acl_access", "system.posix_acl_default"
+
+
+def read(path):
+    with open(path, "rb") as file:
+        return file.read()
 
 
 def write(path, contents):
@@ -43,3 +49,13 @@ def list_with_lp(bits, group=0, mask=None, others=0, owner=6, kind=USER):
     entries = [(OWNER, None, owner), (kind, LP, bits), (OWN_GROUP, None, group)]
     mask = bits | group if mask is None else mask
     return sorted(entries) + [(MASK, None, mask), (OTHERS, None, others)]
+
+
+# Returns what to run a command under, so that permissions hold for it even if we're root.
+def obeying_permissions():
+    if os.geteuid() != 0:
+        return []
+    under = ["setpriv", "--bounding-set=-dac_override,-dac_read_search,-fowner"]
+    if not shutil.which("setpriv") or run("--help", under=under).returncode != 0:
+        skip("root can't give up its power to ignore permissions here")
+    return under
