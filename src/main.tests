@@ -1147,3 +1147,18 @@ test "whichever call fails, exit code 2 means that nothing was saved, or says th
     }
   })
 }
+
+test "whatever fails in a drop folder, FILE is the whole old file or the whole new reprint"
+    with scenarios {
+  with_capture(three_jobs, () => {
+    options = each("", "--replace ")
+    on_machine(() => {
+      io.make_folders("outbox")
+      if options != "" { io.save("outbox/again", old_reprint) }
+      file_details.chmod("outbox", 0o1333)
+    })
+
+    expect run_command("--reprint 1 capture outbox/first").exit_code == 0
+    scenarios.check_all_or_nothing("--reprint 2:2-,1 {options}capture outbox/again")
+  })
+}
