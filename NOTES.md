@@ -51,7 +51,7 @@ None.
   says. So a capture, a FOLDER or a FILE that has such a name, or is inside such a folder, is refused,
   however its path is written. If several runs were replacing FILE at once, a killed one's hidden file
   may stay until it's removed by hand.
-- FILE's folder has to exist.
+- FILE's folder has to exist, but needn't be one that you can list.
 - If the disk fails just as FILE is replaced, the exit code is 2, and the message says that it may be
   either file. A new FILE is removed again if that's possible, and a FOLDER stays. Once FILE is synced,
   a failure to close it doesn't count.

@@ -7,13 +7,12 @@
 must only panic explicitly
 
 import cli
-import file_changes
-import file_details
 import file_trees
 import io
 import system
 import ./captures
 import ./job_files
+import ./new_file
 import ./new_folder
 import ./picks
 import ./report
@@ -32,25 +31,27 @@ claim never uses files except [
   new_folder.open_to_read,
   file_trees.save_tree_with,
   file_trees.TreeWriter.add_file,
-  file_details.with_parent,
-  file_changes.with_uncommitted_file_in,
-  file_changes.PendingFile.commit,
-  file_changes.remove_if_same_in,
+  Disk.open_to_change,
+  Disk.draft,
+  Disk.publish,
+  Disk.close,
+  new_file.discard,
+  new_file.withdraw,
+  Disk.sync,
   system.OpenFile.write_at,
 ]
 
 claim before file_trees.save_tree_with(_, options, _) { not options.replace_target }
 
 // Nothing is replaced without --replace. With it, the new file inherits nothing from the old one.
-claim before file_changes.with_uncommitted_file_in(_, _, options, _) {
-  options.overwrite is :nothing
-    or (options.overwrite is :any_file and was_told_to_replace() and found_name_taken())
+claim before Disk.draft(_, _, overwrite, _) {
+  overwrite is :nothing or (overwrite is :any_file and was_told_to_replace() and found_name_taken())
 }
 
-// A run that may have replaced a file removes nothing, since that would leave neither.
-claim before file_changes.remove_if_same_in(_, _, _, _) {
-  file_changes.PendingFile.commit failed _ and not found_name_taken()
-}
+// A run that may have replaced a file withdraws nothing, since that would leave neither.
+claim before new_file.withdraw(_, _, _) { new_file.commit failed _ and not found_name_taken() }
+
+claim before new_file.discard(_) { Disk.publish never returned :done }
 
 spec fn was_told_to_replace() -> Bool {
   any cli.read<Options>(_, _, _, _, _) returned options { options.replace }

@@ -1,9 +1,12 @@
 // Saves a file that's new and whole, or not at all.
+//
+// This takes the steps of a save by itself, since file_changes needs an io.Folder, and that can't
+// be had for a drop folder, which we may write to but not list.
 import error
-import file_changes
 import file_details
 import io
-import system
+import system { FileName, OpenFile }
+import unix
 import ./access
 import ./unfinished
 
@@ -16,47 +19,77 @@ pub fn save<E>(
   may_replace: Bool,
   fill: fn(fn([u8]) fails io.Error) fails E | io.Error,
 ) {
-  // This is checked at the commit too, but that's only after all the work.
+  // The file gets its name only once its bytes are on the disk.
+  claim before Disk.publish(_, _, _) { last Disk.sync returned :done } except [fill]
+
+  // This is checked as the file gets its name too, but that's only after all the work.
   is_replacing = io.stat_no_follow(path) is not none
   if is_replacing {
     if not may_replace { fail io.error(path, :exists) }
     confirm_replaceable(path, source)
   }
 
+  (folder, name) = open_place(path)
+  if unfinished.would_hold(path, folder) {
+    fail error.other("the file would be among an unfinished run's files, so put it elsewhere")
+  }
+
   // A name that's free has to stay free, even with `may_replace`, so that withdrawing this file
   // can't lose one that came in the meantime.
-  options = file_changes.SaveOptions {
-    mode: mode_like(access.mode_for_copy(source)),
-    overwrite: if is_replacing { :any_file } else { :nothing },
+  overwrite: system.Overwrite = if is_replacing { :any_file } else { :nothing }
+  mode = mode_like(access.mode_for_copy(source))
+  draft = match Disk.draft(folder, name.bytes, overwrite, mode) {
+    :ok(file) => file
+    :failed(reason) => fail io.error(path, reason)
   }
 
-  var is_saved = false
-  file_details.with_parent(path, (folder, name) => {
-    if unfinished.would_hold(path, folder.handle) {
-      fail error.other("the file would be among an unfinished run's files, so put it elsewhere")
+  {
+    write(path, draft, fill)
+    if is_replacing { confirm_replaceable(path, source) }
+    sync(draft) catch reason { fail io.error(path, reason) }
+  } catch e {
+    discard(draft)
+    _ = Disk.close(draft)
+    fail e
+  }
+
+  commit(path, draft, folder) catch e {
+    // If it replaced an old file, withdrawing the new one would leave neither.
+    if is_replacing {
+      if e.reason is not :other { fail e }
+      fail error.other("{e}, so it may be the old file or the new one")
     }
 
-    file_changes.with_uncommitted_file_in(folder, name, options, pending => {
-      var size: Size = 0
-      fill(bytes => {
-        end = Size.of(size + bytes.size) else fail io.error(path, :too_large)
-        pending.file.write_at(size, bytes) catch reason { fail io.error(path, reason) }
-        size = end
-      })
-
-      if is_replacing {
-        confirm_replaceable(path, source)
-        commit_and_keep(pending)
-      } else {
-        commit_or_withdraw(pending, folder, name)
-      }
-
-      is_saved = true
-    })
-  }) catch e {
-    // Once the file and its name are synced, a failure to close them loses nothing.
-    if not is_saved { fail e }
+    withdraw(draft, folder, name) catch _ { fail error.other("{e}, so it may have been saved") }
+    fail e
   }
+
+  _ = Disk.close(draft)  // The file and its name are synced, so a failure here loses nothing.
+}
+
+// Returns the folder that would hold the file, which is good only for that name, and the name.
+fn open_place(path: Path) -> (OpenFile, FileName) {
+  // The port would drop a slash at the end, and so make a file of what was meant as a folder.
+  if path.display().ends_with("/") {
+    fail io.error(path, if io.stat_no_follow(path) is none { :missing } else { :not_folder })
+  }
+
+  folder = match Disk.open_to_change(:path(path)) {
+    :ok(handle) => handle
+    :failed(reason) => fail io.error(path, reason)
+  }
+
+  name = path.name() else fail io.error(path, :invalid)
+  (folder, name)
+}
+
+fn write<E>(path: Path, draft: OpenFile, fill: fn(fn([u8]) fails io.Error) fails E | io.Error) {
+  var size: Size = 0
+  fill(bytes => {
+    end = Size.of(size + bytes.size) else fail io.error(path, :too_large)
+    draft.write_at(size, bytes) catch reason { fail io.error(path, reason) }
+    size = end
+  })
 }
 
 // Fails if the name belongs to anything but a regular file, or to `source`.
@@ -72,32 +105,49 @@ fn confirm_replaceable(path: Path, source: io.File) {
   }
 }
 
-// A commit that fails with `other` may have replaced the old file already. Withdrawing the new one
-// would then leave neither.
-fn commit_and_keep(pending: file_changes.PendingFile) {
-  pending.commit() catch e {
-    if e.reason is not :other { fail e }
-    fail error.other("{e}, so it may be the old file or the new one")
+// Gives the draft its name for good. It may have the name even after a failure, whose reason is
+// `other` if it may have replaced a file.
+fn commit(path: Path, draft: OpenFile, folder: OpenFile) {
+  published = Disk.publish(draft, even_if_canceled: false, stays_open: true)
+  if published is not :done {
+    discard(draft)
+    fail io.error(path, if published is :failed(reason) { reason } else { :other })
   }
+
+  sync_name(draft, folder) catch _ { fail io.error(path, :other) }
 }
 
-// A commit can fail after the file has its name, if the folder can't be synced. The name is then
-// taken away again, so that a failed save leaves no file. Any other file of that name stays.
-fn commit_or_withdraw(pending: file_changes.PendingFile, folder: io.Folder, name: Str) {
-  pending.commit() catch e {
-    remove_if_it_is(pending.file, folder, name) catch _ {
-      fail error.other("{e}, so it may have been saved")
+fn sync(file: OpenFile) {
+  if Disk.sync(file, whole: true) is :failed(reason) { fail reason }
+}
+
+fn sync_name(file: OpenFile, folder: OpenFile) {
+  sync(folder) catch reason {
+    match reason {
+      :invalid => {}              // This disk never syncs folders.
+      :unsupported => sync(file)  // It's a drop folder. Most disks sync a name with its file.
+      else => fail reason
     }
-
-    fail e
   }
 }
 
-fn remove_if_it_is(file: system.OpenFile, folder: io.Folder, name: Str) {
-  named = file_details.metadata_in(folder, name) else return
-  if named.is_same_file(file_details.metadata_of(file)) {
-    file_changes.remove_if_same_in(folder, name, named)
+// Removes the draft's hidden file. If that fails, the next save removes it.
+fn discard(draft: OpenFile) { _ = Disk.unlink(draft) }
+
+// Takes the name away again, so that a failed save leaves no file. Any other file of that name
+// stays.
+fn withdraw(file: OpenFile, folder: OpenFile, name: FileName) {
+  claim never uses files except [files.read, FileControl.remove_in, sync_name]
+
+  named = match FileInfo.stat(folder.entry(name.bytes), follow: false) {
+    :ok(metadata) => metadata
+    :failed(:missing) => return
+    :failed(reason) => fail reason
   }
+
+  if not named.is_same_file(file_details.metadata_of(file)) { return }
+  if FileControl.remove_in(folder, name.bytes) is :failed(reason) { fail reason }
+  sync_name(file, folder)
 }
 
 // The umask is taken off this later.

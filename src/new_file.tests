@@ -73,6 +73,39 @@ test "a save that fails leaves no file" {
   expect io.list_names(".") == if has_failed { [] } else { ["new"] }
 }
 
+test "a path that ends in a slash is never a file's" {
+  io.save("file", "old")
+  (path, reason): (Path, system.FsError) = each(("new/", :missing), ("file/", :not_folder))
+  expect save_parts(path, source_with(), may_replace: true) fails io.Error { reason: found, .. }
+    and found == reason
+  expect io.read_text("file") == "old" and io.list_names(".") == ["file"]
+}
+
+test "a disk that can't sync a folder can still be saved to" {
+  source = source_with()
+  Fs.can_sync_folders = false
+  save_parts("new", source)
+  expect io.read_text("new") == "one two"
+}
+
+test "after a power cut, a drop folder has what it had or the whole new file" {
+  source = source_with()
+  io.make_folders("outbox")
+  before: Text? = each(none, "old")
+  if before is some(text) { io.save("outbox/file", text) }
+  file_details.chmod("outbox", 0o1333)
+
+  changes = each(0..=12)
+  Disk.power_loss_after = changes
+  var has_failed = false
+  save_parts("outbox/file", source, may_replace: true) catch _ { has_failed = true }
+  if changes == 12 { expect not has_failed }  // So no change was left out.
+
+  Disk.restart(each(0..10))
+  after: Text? = if io.exists("outbox/file") { io.read_text("outbox/file") } else { none }
+  expect after == before or after == "one two"
+}
+
 test "a name that a later save could clear away is refused" {
   io.make_folders(".partial-tree-of-jobs")
   file_details.make_symlink(".partial-tree-of-jobs", "link")

@@ -1,8 +1,8 @@
 // Copies the picked jobs and pages of a capture to one file, ready for the printer.
 part proofs/reprint
 
-import file_changes
 import io
+import system
 import ./captures
 import ./changes { Checksum }
 import ./commands { Command }
@@ -109,7 +109,7 @@ pub fn write(picked: [Pick], capture_path: Path, file: Path, may_replace: Bool) 
   }
 
   // A run that's refused, or that stops part of the way, leaves an old file as it was.
-  claim before file_changes.PendingFile.commit(_) {
+  claim before Disk.publish(_, _, _) {
     copy_rows returned _ and captures.confirm_unchanged returned _
   }
 

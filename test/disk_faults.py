@@ -78,3 +78,8 @@ for call, error in itertools.product(("unlinkat", "newfstatat"), ("EIO", "EROFS"
     calls = [line.partition("(")[0] for line in check(*SAVES[2], faults)]
     count = calls[: calls.index("renameat2")].count(call) + 1
     check(*SAVES[2], [*faults, "-e", f"inject={call}:error={error}:when={count}+"])
+
+# On a disk such as NFS, a new FILE gets its name by a link, and the hidden name is then removed.
+for error, when in itertools.product(("EIO", "EACCES"), ("1", "1+")):
+    by_link = ["-e", "inject=renameat2:error=EINVAL"]
+    check(*SAVES[2], [*by_link, "-e", f"inject=unlinkat:error={error}:when={when}"])
