@@ -1166,3 +1166,32 @@ test "whatever fails in a drop folder, FILE is the whole old file or the whole n
     scenarios.check_all_or_nothing(command, except: [:power_loss], second_run_lasts: false)
   })
 }
+
+test "a message about the arguments calls a reprint's FILE that, and a split's FOLDER"
+    with scenarios {
+  dash = "- isn't accepted in place of a file. For a file with that name, write ./-"
+  (arguments, message): (Str, Text) = each(
+    ("--reprint 1 capture ''", "FILE: the path is empty"),
+    ("--replace --reprint 1 capture -", "FILE: {dash}"),
+    ("capture '' --reprint=1", "FILE: the path is empty"),
+    ("--reprint 1 '' again", "CAPTURE: the path is empty"),
+    ("--reprint 1", "too few arguments for CAPTURE [FILE]: expected at least 1"),
+    ("--reprint 1 capture a b", "too many arguments for CAPTURE [FILE]: expected at most 2"),
+    ("--reprint 1 --FOLDER capture again", "unknown option --FOLDER"),
+    ("capture ''", "FOLDER: the path is empty"),
+    ("capture -", "FOLDER: {dash}"),
+    ("-- --reprint ''", "FOLDER: the path is empty"),
+  )
+
+  with_capture(two_jobs_and_a_byte, () => {
+    expect run_command(arguments)
+      == CommandResult { exit_code: 2, stderr: "splitjobs: {message} (see --help)\n" }
+  })
+}
+
+test "--help shows how a reprint is run" with scenarios {
+  with_capture("", () => {
+    expect run_command("--help").stdout
+      .contains("splitjobs --reprint PICKS [--replace] CAPTURE FILE")
+  })
+}
