@@ -62,6 +62,7 @@ spec fn found_name_taken() -> Bool {
 }
 
 // Cuts a capture of the printer's stream into its jobs, and counts each job's pages.
+// To reprint: splitjobs --reprint PICKS [--replace] CAPTURE FILE
 data Options {
   list: Bool,             // only print the table, so give no FOLDER
   reprint: cli.AnyText?,  // copy jobs and pages, such as 2,4-6,7:3-5,r:1-, to a new FILE
@@ -79,6 +80,25 @@ fn complain(exit_code: u8, message: Str) -> u8 {
 }
 
 fn refuse_arguments(message: LogLine) -> u8 { cli.report(cli.invalid("splitjobs", message)) }
+
+// The last operand is declared as FOLDER, but in a reprint it's FILE.
+fn report_arguments(e: cli.Error) -> u8 {
+  if e.reason is not :no_path | :too_few | :too_many or not asks_for_reprint() {
+    return cli.report(e)
+  }
+
+  refuse_arguments(system.unquoted_line("{e}".replace("FOLDER", "FILE")))
+}
+
+// This is for a command line that couldn't be read as Options.
+fn asks_for_reprint() -> Bool {
+  for argument in Env.args() {
+    if argument == "--" { break }
+    if argument.cut('=').0 == "--reprint" { return true }
+  }
+
+  false
+}
 
 // A damaged capture never gets exit code 0, and a sound one never gets 1.
 spec fn is_exit_code_for(exit_code: u8, layout: Layout) -> Bool {
@@ -108,7 +128,10 @@ fn main() -> u8 {
   claim every reprint.write(_, _, _, _) failed _ { result == 2 }
   claim after reprint.write(_, _, _, _) returned written { has_reported_damage(written.layout) }
 
-  options = cli.read<Options>("splitjobs", reject_repeats: true) catch e { return cli.report(e) }
+  options = cli.read<Options>("splitjobs", reject_repeats: true) catch e {
+    return report_arguments(e)
+  }
+
   if options.replace and (options.list or options.reprint is none) {
     return refuse_arguments("--replace goes only with --reprint, and not with --list or a FOLDER")
   }
