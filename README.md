@@ -20,14 +20,16 @@ two jobs and the start of a third. The second job's image holds a separator, whi
     $ cat jobs/* | cmp - capture && echo same
     same
 
-Whatever follows the last separator goes in remainder.prn.
+Whatever follows the last separator goes in remainder.prn. The files are private if the capture is,
+and are for their owner alone if it has an access list. An empty FOLDER is replaced by a new one, so
+it's refused if that would change its owner, group or access list. You can name a new folder inside it.
 
 `splitjobs --list CAPTURE` gives the table, damage message and exit code that splitting would, and
 writes no file.
 
 `splitjobs --reprint PICKS CAPTURE FILE` writes the picks to FILE, in the order given. FILE has to be
-new, unless you add `--replace`, and is private if the capture is. `--list` and `--reprint` can't be
-used together.
+new, unless you add `--replace`, and is as private as job files are. It can go in a drop folder, which
+you may write to but not list. `--list` and `--reprint` can't be used together.
 
     $ ./splitjobs --reprint 2:2-,1 capture again.prn
     pick   offset  bytes  pages
@@ -58,7 +60,7 @@ you print it. `--replace` goes only with `--reprint`, before or after it.
 |-|-|
 | 0 | The capture was split, listed or reprinted, with or without a remainder. |
 | 1 | The same, but a raster block runs past its end. Standard error has the header's offset, and the job that holds it is the remainder. |
-| 2 | It couldn't be done, or the arguments are wrong. No table is printed, and no FILE is made or replaced, but see Limits. |
+| 2 | It couldn't be done, or the arguments are wrong. No table is printed, and nothing is saved or replaced, unless the message says that it may have been. |
 | 3 | Any files were written, but the table couldn't be printed. |
 
 A 1 GB capture of 1,000 jobs takes about 1.6 s and under 15 MB to split, where copying and syncing it
@@ -74,8 +76,21 @@ to reprint.
 - A capture that's open for writing is still read, and is refused if it changes. But a program that
   changes bytes through a memory mapping and changes them back, during a run, can get them cut or
   counted wrongly with exit code 0.
-- If the disk fails just as FILE gets its name, a complete new FILE can stay with exit code 2. That's
-  if it replaced an old one, and the message then says that it may be either, or if it can't be removed.
+- Only the capture's own permissions count, and not its folder's. So a capture that's private only by
+  its folder gives files that aren't, and one with no access list gives files with any list that their
+  folder hands down.
+- Only Linux's access lists are seen: the kind that `setfacl` sets, and those of NFS 4.
+- If an empty FOLDER's name is over 238 bytes long, any access list on it gets it refused, and one that
+  its parent would hand down isn't noticed.
+- `--replace` can't tell if CAPTURE and FILE were swapped, and then replaces the real capture.
+- If the disk fails just as FILE or FOLDER gets its name, a complete new one can stay with exit code 2.
+  The message then says that it may have been saved, or that FILE may be the old file or the new one.
+- A drop folder can't be synced, so on some disks a power cut soon after a run can undo its save.
+- A killed run's hidden folder, `.partial-tree-of-FOLDER`, has to be removed by hand if it was opened
+  to others or is another user's. Another user's makes the split say "busy".
+- On a system without /proc, only the path as it's typed shows that FOLDER or FILE is in such a folder.
+- A split doesn't notice its files being removed while it works.
+- Running out of memory gives exit code 102, perhaps after saving.
 - Replacing needs room for both files until it's done. On a disk with no journal, such as FAT, a power
   cut just as FILE is replaced can lose both.
 - There's no limit on jobs, so tens of millions of them could use up the memory or the disk.
@@ -123,13 +138,15 @@ These hold whenever a capture is split, listed or reprinted, if it doesn't chang
 And in every run:
 - The search for jobs and pages never crashes or loops forever, and fails only if a read does.
 - The code that lists a capture writes no file.
-- The tool writes files only through Stet's library for saving a folder or a file. It never asks that
-  to replace a folder that has anything in it, nor a file unless you gave `--replace`.
-- A reprint isn't given FILE's name until it has all been copied, and the check that the capture didn't
-  change has passed. What that check catches is only tested.
-- The tool removes a file only if the last step of saving FILE fails, and never in a run that may have
-  replaced an old FILE. That it removes only its own file is only tested. Apart from that, the library
-  clears away the hidden files of unfinished runs.
+- The tool writes files only through Stet's calls for saving a folder, and for making a hidden file and
+  giving it its name. It never asks those to replace a folder that has anything in it, nor a file
+  unless you gave `--replace`.
+- A reprint isn't given FILE's name until it has all been copied, a sync has succeeded, and the check
+  that the capture didn't change has passed. What that check catches is only tested.
+- The tool takes FILE's name away again only if the last step of saving it fails, and never in a run
+  that may have replaced an old FILE. That it removes only its own file is only tested. Apart from that,
+  it discards a reprint's hidden file, but never after naming it has succeeded, and the library clears
+  away the hidden files of unfinished runs.
 
 The proofs assume the claims of Stet's libraries, including that extra/multi_search misses no match.
 
@@ -142,7 +159,14 @@ The proofs assume the claims of Stet's libraries, including that extra/multi_sea
   private files.
 - That a FILE that's being replaced is the whole old file or the whole new one after any of those, and
   keeps none of the old one's permissions.
-- That a failed reprint leaves no FILE, or the old one, except as Limits says.
+- That with exit code 2, nothing was saved or replaced, or the message says that it may have been. Tests
+  make each file call fail in turn, on a simulated disk and through the built program.
+- That a capture with an access list gives files for their owner alone, and that a drop folder works
+  as any other does. Lists are tested on a real disk, apart from NFS 4's, which are only simulated.
+- Checked at run time: that an empty FOLDER keeps its owner, group and access lists. That's checked at
+  the start and again after the copy, so it misses a change during the last syncs.
+- Checked at run time, at the start: that FOLDER or FILE isn't among an unfinished run's files, where
+  a later run would clear it away.
 - Checked at run time: that what `--replace` replaces is a regular file, and isn't the capture. That's
   checked at the start and again after the copy, so it misses what takes the name during the last sync.
 - That the capture is left as it was, even if it's among a killed run's files, which a save removes.

@@ -1,4 +1,6 @@
 # Reviews
+The bugs below have been fixed, except that a killed run's hidden folder may have to be removed by
+hand. README.md's Limits has that, and most of what the owner chose to leave.
 
 ## 2027-01-07, after `--replace` (ff6108b)
 Two bugs, both at the edges of saving. No wrong cut, page count or reprinted byte was found in a
