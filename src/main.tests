@@ -1195,3 +1195,11 @@ test "--help shows how a reprint is run" with scenarios {
       .contains("splitjobs --reprint PICKS [--replace] CAPTURE FILE")
   })
 }
+
+test "whatever fails, an empty FOLDER stays empty or is whole, and a second run fills it"
+    with scenarios {
+  with_capture(two_jobs, () => {
+    on_machine(() => io.make_folders("jobs"))
+    scenarios.check_all_or_nothing("capture jobs")
+  })
+}
