@@ -3,9 +3,12 @@ import file_details
 import io
 import sim
 import system
-import unix { Metadata }
 import server/scenarios { CommandResult, read_file, run_command, start_command, write_file }
-import ./samples { eject, raster, raster_header, separator }
+import ./samples {
+  Jobs, capture_to_pick_from, eject, first_job, old_reprint, raster, raster_header, separator,
+  simple_capture,
+}
+import ./tests/machine { body_of, files_on_disk, lines, metadata_at, on_machine }
 
 // Runs a test's commands on a machine that has these bytes in the file "capture".
 fn with_capture(capture: [u8], scene: fn()) {
@@ -14,8 +17,6 @@ fn with_capture(capture: [u8], scene: fn()) {
     scene()
   })
 }
-
-fn lines(texts: [Str]) -> Text { texts.join("\n") + "\n" }
 
 test "writes each job and the remainder to a file, and prints the table" with scenarios {
   first = concat(["one", eject, separator])
@@ -104,17 +105,15 @@ test "damage is still reported when the table can't be printed" with scenarios {
   })
 }
 
-const two_jobs = concat(["one", eject, separator, "two", separator, "thr"])
-
 test "an earlier run's files and the capture are never replaced" with scenarios {
-  with_capture(two_jobs, () => {
+  with_capture(simple_capture, () => {
     write_file("jobs/job-0001.prn", "earlier")
     taken = each("jobs", "capture")
     expect run_command("capture {taken}")
       == CommandResult { exit_code: 2, stderr: "splitjobs: \"{taken}\": it already exists\n" }
     expect read_file("jobs/job-0001.prn") == "earlier"
     expect read_file("jobs/job-0002.prn") is none
-    expect scenarios.read_file_bytes("capture") == two_jobs
+    expect scenarios.read_file_bytes("capture") == simple_capture
   })
 }
 
@@ -130,13 +129,8 @@ fn kill_run_at(operation: Int, command: Str = "capture jobs") -> Bool {
   killed is not none
 }
 
-// The fake disk also lists files that have been removed, under keys that aren't paths.
-fn files_on_disk() -> List<Text> {
-  scenarios.main_host().edit_disk(disk => disk.files.keys().filter(name => not name.has(0)))
-}
-
 test "a job that a killed run left behind isn't removed by the run that splits it" with scenarios {
-  with_capture(two_jobs, () => {
+  with_capture(simple_capture, () => {
     var operation = 1
     while not files_on_disk().any(name => name.ends_with("job-0002.prn")) {
       expect kill_run_at(operation)
@@ -150,22 +144,20 @@ test "a job that a killed run left behind isn't removed by the run that splits i
       stderr: "splitjobs: the capture is among an unfinished run's files, so move it elsewhere first\n",
     }
 
-    expect scenarios.read_file_bytes(job) == concat(["one", eject, separator])
+    expect scenarios.read_file_bytes(job) == first_job
   })
 }
 
 test "whichever file is the capture, and however it's named, a run leaves it as it was"
     with scenarios {
-  with_capture(two_jobs, () => {
+  with_capture(simple_capture, () => {
     operation = each(1..=120)
     was_killed = kill_run_at(operation)
     if operation == 120 { expect not was_killed }  // So no operation was left out.
 
     file = each(files_on_disk())
     bytes = scenarios.read_file_bytes(file) else panic("it was just listed")
-    scenarios.main_host().run_function(() => {
-      file_details.make_symlink(system.any_path(file), "link") catch e { panic("no link: {e}") }
-    })
+    on_machine(() => file_details.make_symlink(system.any_path(file), "link"))
 
     _ = run_command("{each(file, "link")} jobs")
     expect scenarios.read_file_bytes(file) == bytes
@@ -173,11 +165,11 @@ test "whichever file is the capture, and however it's named, a run leaves it as 
 }
 
 test "whatever fails, the folder is whole or isn't there" with scenarios {
-  with_capture(two_jobs, () => scenarios.check_all_or_nothing("capture jobs"))
+  with_capture(simple_capture, () => scenarios.check_all_or_nothing("capture jobs"))
 }
 
 test "two runs into one folder act as if one ran after the other" with scenarios {
-  with_capture(two_jobs, () => {
+  with_capture(simple_capture, () => {
     write_file("other", concat(["other", separator]))
     scenarios.check_concurrent("capture jobs", "other jobs", busy: ["busy"])
   })
@@ -211,15 +203,11 @@ test "a capture that changes during a run is split as it was, as it is, or not a
 
 // Writes over the start of the capture, and may then put its time back, as `cp -p` does.
 fn overwrite_capture(bytes: [u8], keeps_time: Bool) {
-  scenarios.main_host().run_function(() => {
-    {
-      file = io.open_to_write("capture")
-      metadata = file_details.metadata_of(file)
-      file.write_at(0, bytes)
-      if keeps_time { file_details.set_metadata(file, modified: metadata.modified) }
-    } catch e {
-      panic("couldn't change the capture: {e}")
-    }
+  on_machine(() => {
+    file = io.open_to_write("capture")
+    metadata = file_details.metadata_of(file)
+    file.write_at(0, bytes)
+    if keeps_time { file_details.set_metadata(file, modified: metadata.modified) }
   })
 }
 
@@ -268,7 +256,7 @@ test "a capture that changes but keeps its size is never cut at the old offsets"
 // The checksum can't show a change that has been undone, so this one rests on the times alone.
 test "a capture that's written again during the copy is refused, even with the same bytes"
     with scenarios {
-  with_capture(two_jobs, () => {
+  with_capture(simple_capture, () => {
     keeps_time = each(false, true)
     var operation = 1
     loop {
@@ -280,7 +268,7 @@ test "a capture that's written again during the copy is refused, even with the s
           is_copying =
             files_on_disk().any(name => name.starts_with(".partial") and name.ends_with(".prn"))
 
-          if is_copying { overwrite_capture(two_jobs, keeps_time) }
+          if is_copying { overwrite_capture(simple_capture, keeps_time) }
           is_copying
         },
       )
@@ -358,9 +346,6 @@ test "whatever changes and whenever, a run splits one version of the capture or 
 // What follows a capture's last job.
 type Ending = nothing | pages(u8) | short_image(pages: u8, missing: u8)
 
-// Each job is a list of pages, and each page is one image.
-type Jobs = List<List<List<u8>>> where it.size <= 6
-
 // The proofs stop where the bytes are handed to the library and the numbers to the table, so this
 // looks at what comes out of both. The test knows the answer because it wrote the capture.
 test "the files, the table and the message are what was sent" (jobs: Jobs, ending: Ending)
@@ -392,37 +377,19 @@ test "the files, the table and the message are what was sent" (jobs: Jobs, endin
     expect listed == run
     expect run.stderr == stderr and run.exit_code == if stderr == "" { 0 } else { 1 }
 
-    rows = run.stdout.lines()
-    expect rows.size == 1 + files.size
+    rows = body_of(run.stdout)
+    expect rows.size == files.size
     var offset = 0
     for index, (name, bytes, pages) in files {
-      expect rows[1 + index].words().list().join(" ") == "{name} {offset} {bytes.size} {pages}"
+      expect rows[index] == "{name} {offset} {bytes.size} {pages}"
       expect scenarios.read_file_bytes("jobs/{name}") == bytes
       offset += bytes.size
     }
   })
 }
 
-// The second job's image holds commands, and its last page is followed by more print data.
-const three_jobs = concat([
-  concat(["one", eject, separator]),
-  concat([
-    "a",
-    eject,
-    "b",
-    raster(concat([eject, separator])),
-    eject,
-    "c",
-    eject,
-    "tail",
-    separator,
-  ]),
-  concat([separator]),
-  concat(["r", eject, "un"]),
-])
-
 test "--list prints the table and writes no file" with scenarios {
-  with_capture(three_jobs, () => {
+  with_capture(capture_to_pick_from, () => {
     expect run_command("--list capture") == CommandResult {
       stdout: lines([
         "file           offset  bytes  pages",
@@ -454,7 +421,7 @@ test "each form takes its own arguments" with scenarios {
     ("--list --reprint 1 --replace capture again", misplaced_replace),
   )
 
-  with_capture(three_jobs, () => {
+  with_capture(capture_to_pick_from, () => {
     expect run_command(arguments)
       == CommandResult { exit_code: 2, stderr: "splitjobs: {message} (see --help)\n" }
     expect files_on_disk() == ["capture"]
@@ -462,9 +429,9 @@ test "each form takes its own arguments" with scenarios {
 }
 
 test "the options refuse the captures that splitting does, in the same words" with scenarios {
-  with_capture(three_jobs, () => {
-    write_file(".partial-tree-of-old/job", three_jobs)
-    write_file("folder/job", three_jobs)
+  with_capture(capture_to_pick_from, () => {
+    write_file(".partial-tree-of-old/job", capture_to_pick_from)
+    write_file("folder/job", capture_to_pick_from)
     capture = each("missing", "folder", ".partial-tree-of-old/job")
     refusal = run_command("{capture} jobs")
     expect refusal.exit_code == 2
@@ -533,7 +500,7 @@ test "--list refuses a capture that changes" with scenarios {
 
 test "a reprint holds the picks in order, and splits into one job for each" with scenarios {
   second_page = concat(["b", raster(concat([eject, separator])), eject])
-  with_capture(three_jobs, () => {
+  with_capture(capture_to_pick_from, () => {
     expect run_command("--reprint 2:2-,1,2:2 capture again.prn") == CommandResult {
       stdout: lines([
         "pick   offset  bytes  pages",
@@ -552,7 +519,7 @@ test "a reprint holds the picks in order, and splits into one job for each" with
     expect run_command("--reprint 1 capture {taken}")
       == CommandResult { exit_code: 2, stderr: "splitjobs: \"{taken}\": it already exists\n" }
     expect scenarios.read_file_bytes("again.prn") == expected
-    expect scenarios.read_file_bytes("capture") == three_jobs
+    expect scenarios.read_file_bytes("capture") == capture_to_pick_from
 
     expect run_command("--list again.prn") == CommandResult {
       stdout: lines([
@@ -566,7 +533,7 @@ test "a reprint holds the picks in order, and splits into one job for each" with
 }
 
 test "a reprint takes the remainder's pages, and jobs that have none" with scenarios {
-  with_capture(three_jobs, () => {
+  with_capture(capture_to_pick_from, () => {
     expect run_command("--reprint r:1,0002-,2:1-3 capture again.prn") == CommandResult {
       stdout: lines([
         "pick   offset  bytes  pages",
@@ -578,8 +545,14 @@ test "a reprint takes the remainder's pages, and jobs that have none" with scena
       ]),
     }
 
-    expect scenarios.read_file_bytes("again.prn")
-      == concat(["r", eject, separator, three_jobs[12..59], three_jobs[12..47], separator])
+    expect scenarios.read_file_bytes("again.prn") == concat([
+      "r",
+      eject,
+      separator,
+      capture_to_pick_from[12..59],
+      capture_to_pick_from[12..47],
+      separator,
+    ])
   })
 }
 
@@ -617,7 +590,7 @@ test "a bad pick is quoted, and no file is made" with scenarios {
     ),
   )
 
-  with_capture(three_jobs, () => {
+  with_capture(capture_to_pick_from, () => {
     expect run_command("--reprint {text} capture again.prn")
       == CommandResult { exit_code: 2, stderr: "splitjobs: the pick {message}\n" }
     expect files_on_disk() == ["capture"]
@@ -698,11 +671,6 @@ test "a reprint is just what was picked, and splits into its rows" (
   })
 }
 
-// A table's lines after its heading, with single spaces.
-fn body_of(printed: Str) -> List<Text> {
-  printed.lines()[1..].map(line => line.words().list().join(" "))
-}
-
 fn reprint_into(text: Str, file: Str) -> Outcome {
   run = run_command("--reprint {text} capture {file}")
   Outcome { run, files: [scenarios.read_file_bytes(file)] }
@@ -736,11 +704,14 @@ test "a reprint is kept when only its table is lost" with scenarios {
 }
 
 test "whatever fails, a reprint is whole or isn't there" with scenarios {
-  with_capture(three_jobs, () => scenarios.check_all_or_nothing("--reprint 2:2-,1 capture again"))
+  with_capture(
+    capture_to_pick_from,
+    () => scenarios.check_all_or_nothing("--reprint 2:2-,1 capture again"),
+  )
 }
 
 test "two reprints to one file act as if one ran after the other" with scenarios {
-  with_capture(three_jobs, () => {
+  with_capture(capture_to_pick_from, () => {
     scenarios.check_concurrent("--reprint 1 capture again", "--reprint 2:2 capture again", busy: [
       "busy",
     ])
@@ -749,7 +720,7 @@ test "two reprints to one file act as if one ran after the other" with scenarios
 
 test "a reprint leaves its capture as it was, even if a killed reprint left that behind"
     with scenarios {
-  with_capture(three_jobs, () => {
+  with_capture(capture_to_pick_from, () => {
     operation = each(1..=60)
     was_killed = kill_run_at(operation, "--reprint 1,2 capture again")
     if operation == 60 { expect not was_killed }  // So no operation was left out.
@@ -761,12 +732,9 @@ test "a reprint leaves its capture as it was, even if a killed reprint left that
   })
 }
 
-// It's the same as `three_jobs`, but for the job that has no pages.
-const two_jobs_and_a_page = concat([three_jobs[..55], three_jobs[59..]])
-
 test "--replace puts the reprint in a longer file's place, and a refused run leaves it there"
     with scenarios {
-  with_capture(two_jobs_and_a_page, () => {
+  with_capture(capture_to_pick_from, () => {
     write_file("again.prn", concat(["old page{eject}".repeat(6), separator, "left over"]))
     options = each(
       "--reprint 2:3,1 --replace",
@@ -810,11 +778,11 @@ test "--replace puts the reprint in a longer file's place, and a refused run lea
 }
 
 test "--replace makes a FILE that isn't there" with scenarios {
-  with_capture(two_jobs_and_a_page, () => {
+  with_capture(capture_to_pick_from, () => {
     expect run_command("--replace --reprint r:1 capture new.prn") == CommandResult {
       stdout: lines([
         "pick   offset  bytes  pages",
-        "r:1-1      55     10      1",
+        "r:1-1      59     10      1",
         "total pages: 1",
       ]),
     }
@@ -842,16 +810,12 @@ test "a damaged capture still replaces FILE, even an empty one" with scenarios {
 }
 
 test "--replace refuses a folder, a link, a pipe and the capture by any name" with scenarios {
-  with_capture(three_jobs, () => {
+  with_capture(capture_to_pick_from, () => {
     write_file("outbox/note", "keep")
-    scenarios.main_host().run_function(() => {
-      {
-        file_details.make_symlink("capture", "link")
-        file_details.make_hard_link("capture", "twin")
-        file_details.make_pipe("pipe", 0o600)
-      } catch e {
-        panic("couldn't set up: {e}")
-      }
+    on_machine(() => {
+      file_details.make_symlink("capture", "link")
+      file_details.make_hard_link("capture", "twin")
+      file_details.make_pipe("pipe", 0o600)
     })
 
     is_the_capture = "it's the capture, which is never replaced"
@@ -867,16 +831,15 @@ test "--replace refuses a folder, a link, a pipe and the capture by any name" wi
 
     expect run_command("--reprint 1 --replace {capture} {file}")
       == CommandResult { exit_code: 2, stderr: "splitjobs: \"{file}\": {reason}\n" }
-    expect scenarios.read_file_bytes("capture") == three_jobs and read_file("outbox/note") == "keep"
+    expect scenarios.read_file_bytes("capture") == capture_to_pick_from
+      and read_file("outbox/note") == "keep"
   })
 }
 
-const old_reprint =
-  concat(["an old page that's longer than any new reprint here", eject, separator])
-
-// Runs a test's commands on a machine that has `three_jobs` in "capture", and a reprint in "again".
+// Runs a test's commands on a machine that has `capture_to_pick_from` in "capture", and a reprint
+// in "again".
 fn with_old_reprint(scene: fn()) {
-  with_capture(three_jobs, () => {
+  with_capture(capture_to_pick_from, () => {
     write_file("again", old_reprint)
     scene()
   })
@@ -896,7 +859,7 @@ test "two runs that replace one file act as if one ran after the other" with sce
 }
 
 test "of two runs that find no FILE, at least one makes it, and it's whole" with scenarios {
-  with_capture(three_jobs, () => {
+  with_capture(capture_to_pick_from, () => {
     operation = each(1..=60)
     (first, second) = sim.pause_at_file_operation(
       operation,
@@ -908,8 +871,8 @@ test "of two runs that find no FILE, at least one makes it, and it's whole" with
     if operation == 60 { expect second is none }  // So no operation was left out.
 
     file = scenarios.read_file_bytes("again")
-    expect (first.exit_code == 0 and file == three_jobs[..12])
-      or (second?.exit_code == 0 and file == three_jobs[55..59])
+    expect (first.exit_code == 0 and file == first_job)
+      or (second?.exit_code == 0 and file == concat([separator]))
     expect files_on_disk().sorted() == ["again", "capture"]
   })
 }
@@ -921,13 +884,13 @@ test "a capture that changes during the run leaves the old FILE" with scenarios 
       operation,
       1m,
       () => run_command("--reprint 1 --replace capture again"),
-      _ => write_file("capture", concat([three_jobs, separator])),
+      _ => write_file("capture", concat([capture_to_pick_from, separator])),
     )
 
     if operation == 60 { expect change is none }  // So no operation was left out.
 
     if run.exit_code == 0 {
-      expect scenarios.read_file_bytes("again") == three_jobs[..12]
+      expect scenarios.read_file_bytes("again") == first_job
     } else {
       expect run.exit_code == 2 and run.stdout == "" and run.stderr.contains("changed")
       expect scenarios.read_file_bytes("again") == old_reprint
@@ -935,14 +898,11 @@ test "a capture that changes during the run leaves the old FILE" with scenarios 
   })
 }
 
-const two_jobs_and_a_byte =
-  concat(["one", eject, separator, "a", eject, "b", eject, separator, "r"])
-
 const among_unfinished =
   "splitjobs: the folder would be among an unfinished run's files, so put it elsewhere\n"
 
 test "a FOLDER inside a killed run's is refused" with scenarios {
-  with_capture(two_jobs_and_a_byte, () => {
+  with_capture(simple_capture, () => {
     write_file(".partial-tree-of-jobs/.partial-tree-7/job-0001.prn", "one")
     write_file("work/note", "keep")
     before = files_on_disk()
@@ -958,7 +918,7 @@ test "a FOLDER inside a killed run's is refused" with scenarios {
 }
 
 test "a FOLDER that only looks like that, or is reached through one, is used" with scenarios {
-  with_capture(two_jobs_and_a_byte, () => {
+  with_capture(simple_capture, () => {
     write_file(".partial-tree-of-jobs/.partial-tree-7/job-0001.prn", "one")
     write_file("partial-tree-of-jobs/note", "keep")
     folder = each("kept", "partial-tree-of-jobs/kept", ".partial-tree-of-jobs/../kept")
@@ -966,17 +926,10 @@ test "a FOLDER that only looks like that, or is reached through one, is used" wi
       stdout: lines([
         "file           offset  bytes  pages",
         "job-0001.prn        0     12      1",
-        "job-0002.prn       12     16      2",
-        "remainder.prn      28      1      0",
+        "job-0002.prn       12      7      0",
+        "remainder.prn      19      3      0",
       ]),
     }
-  })
-}
-
-// Changes or examines the machine's files, as another program would.
-fn on_machine(step: fn() fails io.Error) {
-  scenarios.main_host().run_function(() => {
-    step() catch e { panic("on the machine: {e}") }
   })
 }
 
@@ -1003,7 +956,7 @@ fn leave_unfinished_split() -> Text {
 
 test "wherever a run saves, and however that's written, no later run clears it away"
     with scenarios {
-  with_capture(two_jobs, () => {
+  with_capture(simple_capture, () => {
     tree = leave_unfinished_split()
     on_machine(() => {
       io.make_folders("plain")
@@ -1036,20 +989,14 @@ test "wherever a run saves, and however that's written, no later run clears it a
     }
 
     saved = scenarios.read_file_bytes("{place}{saver.job}")
-    expect saved == if run.exit_code == 0 { two_jobs[..12] } else { none }
+    expect saved == if run.exit_code == 0 { first_job } else { none }
   })
 }
 
 const lp = 7
 
-fn metadata_at(path: Path) -> Metadata? {
-  var found: Metadata? = none
-  on_machine(() => { found = file_details.metadata(path, follow: false) })
-  found
-}
-
 test "an empty FOLDER whose group or owner would change is left as it is" with scenarios {
-  with_capture(two_jobs, () => {
+  with_capture(simple_capture, () => {
     (user, group, lost): (Int?, Int?, Str) = each((none, lp, "group"), (lp, none, "owner"))
     on_machine(() => {
       io.make_folders("jobs")
@@ -1068,7 +1015,7 @@ test "an empty FOLDER whose group or owner would change is left as it is" with s
 }
 
 test "another user's FOLDER that has files in it already exists, like any other" with scenarios {
-  with_capture(two_jobs, () => {
+  with_capture(simple_capture, () => {
     write_file("jobs/job-0001.prn", "earlier")
     on_machine(() => file_details.chown("jobs", each(none, lp), lp))
     expect run_command("capture jobs")
@@ -1077,7 +1024,7 @@ test "another user's FOLDER that has files in it already exists, like any other"
 }
 
 test "an empty FOLDER that goes to another group during the copy is left as it is" with scenarios {
-  with_capture(two_jobs, () => {
+  with_capture(simple_capture, () => {
     is_there_at_first = each(false, true)
     var operation = 1
     loop {
@@ -1116,7 +1063,7 @@ test "an empty FOLDER that goes to another group during the copy is left as it i
 
 test "whichever call fails, exit code 2 means that nothing was saved, or says that it may have been"
     with scenarios {
-  with_capture(two_jobs, () => {
+  with_capture(simple_capture, () => {
     saver = each(Saver.all)
     if saver is :with_replace { write_file("out", "old") }
     before = scenarios.read_file_bytes("out{saver.job}")
@@ -1131,11 +1078,11 @@ test "whichever call fails, exit code 2 means that nothing was saved, or says th
 
     after = scenarios.read_file_bytes("out{saver.job}")
     if run.exit_code == 0 {
-      expect after == two_jobs[..12]
+      expect after == first_job
     } else {
       expect run.exit_code == 2 and run.stdout == ""
       if after != before {
-        expect after == two_jobs[..12]
+        expect after == first_job
         expect run.stderr.ends_with(
           if before is none {
             "so it may have been saved\n"
@@ -1150,7 +1097,7 @@ test "whichever call fails, exit code 2 means that nothing was saved, or says th
 
 test "whatever fails in a drop folder, FILE is the whole old file or the whole new reprint"
     with scenarios {
-  with_capture(three_jobs, () => {
+  with_capture(capture_to_pick_from, () => {
     options = each("", "--replace ")
     on_machine(() => {
       io.make_folders("outbox")
@@ -1183,7 +1130,7 @@ test "a message about the arguments calls a reprint's FILE that, and a split's F
     ("-- --reprint ''", "FOLDER: the path is empty"),
   )
 
-  with_capture(two_jobs_and_a_byte, () => {
+  with_capture(simple_capture, () => {
     expect run_command(arguments)
       == CommandResult { exit_code: 2, stderr: "splitjobs: {message} (see --help)\n" }
   })
@@ -1198,7 +1145,7 @@ test "--help shows how a reprint is run" with scenarios {
 
 test "whatever fails, an empty FOLDER stays empty or is whole, and a second run fills it"
     with scenarios {
-  with_capture(two_jobs, () => {
+  with_capture(simple_capture, () => {
     on_machine(() => io.make_folders("jobs"))
     scenarios.check_all_or_nothing("capture jobs")
   })
