@@ -1,12 +1,14 @@
 // These tests run the real main on a simulated machine.
 import file_details
 import io
-import sim
 import system
 import server/scenarios { CommandResult, read_file, run_command, start_command, write_file }
 import ./samples {
   Jobs, capture_to_pick_from, eject, first_job, old_reprint, raster, raster_header, separator,
   simple_capture,
+}
+import ./tests/interruptions {
+  Sweep, interrupt_anywhere, interrupt_the_copy, kill_anywhere, leave_unfinished_split,
 }
 import ./tests/machine { body_of, files_on_disk, lines, metadata_at, on_machine }
 
@@ -117,27 +119,10 @@ test "an earlier run's files and the capture are never replaced" with scenarios 
   })
 }
 
-// Kills a run just before one of its file operations, and returns whether it got that far.
-fn kill_run_at(operation: Int, command: Str = "capture jobs") -> Bool {
-  (_, killed) = sim.pause_at_file_operation(
-    operation,
-    1m,
-    () => start_command(command).wait_for_exit(1m),
-    caller => sim.kill(caller),
-  )
-
-  killed is not none
-}
-
 test "a job that a killed run left behind isn't removed by the run that splits it" with scenarios {
   with_capture(simple_capture, () => {
-    var operation = 1
-    while not files_on_disk().any(name => name.ends_with("job-0002.prn")) {
-      expect kill_run_at(operation)
-      operation += 1
-    }
-
-    job = files_on_disk().first_where(name => name.ends_with("job-0001.prn")) else panic("no job")
+    tree = leave_unfinished_split(last_file: "job-0002.prn")
+    job = "{tree}/job-0001.prn"
     expect job.starts_with(".partial-tree-of-jobs/")
     expect run_command("{job} jobs") == CommandResult {
       exit_code: 2,
@@ -151,10 +136,7 @@ test "a job that a killed run left behind isn't removed by the run that splits i
 test "whichever file is the capture, and however it's named, a run leaves it as it was"
     with scenarios {
   with_capture(simple_capture, () => {
-    operation = each(1..=120)
-    was_killed = kill_run_at(operation)
-    if operation == 120 { expect not was_killed }  // So no operation was left out.
-
+    kill_anywhere("capture jobs")
     file = each(files_on_disk())
     bytes = scenarios.read_file_bytes(file) else panic("it was just listed")
     on_machine(() => file_details.make_symlink(system.any_path(file), "link"))
@@ -179,16 +161,7 @@ test "a capture that changes during a run is split as it was, as it is, or not a
     with scenarios {
   with_capture(concat(["old", separator]), () => {
     changed = each(concat([separator]), concat(["much longer", separator]))
-    operation = each(1..=120)
-    (run, change) = sim.pause_at_file_operation(
-      operation,
-      1m,
-      () => run_command("capture jobs"),
-      _ => write_file("capture", changed),
-    )
-
-    if operation == 120 { expect change is none }  // So no operation was left out.
-
+    (run, _) = interrupt_anywhere("capture jobs", () => write_file("capture", changed))
     job = scenarios.read_file_bytes("jobs/job-0001.prn")
     if run.exit_code == 0 {
       expect job == concat(["old", separator]) or job == changed
@@ -228,18 +201,10 @@ test "a capture that changes but keeps its size is never cut at the old offsets"
     (age, kept): (Duration, KeptTimes) =
       each((0s, :neither), (1h, :neither), (1h, :modified), (0s, :both))
     scenarios.wait(age)
-    operation = each(1..=120)
-    (run, change) = sim.pause_at_file_operation(
-      operation,
-      1m,
-      () => run_command("capture jobs"),
-      _ => match kept {
-        :both => change_capture_silently(new_files[0] + new_files[1])
-        else => overwrite_capture(new_files[0] + new_files[1], keeps_time: kept is :modified)
-      },
-    )
-
-    if operation == 120 { expect change is none }  // So no operation was left out.
+    (run, change) = interrupt_anywhere("capture jobs", () => match kept {
+      :both => change_capture_silently(new_files[0] + new_files[1])
+      else => overwrite_capture(new_files[0] + new_files[1], keeps_time: kept is :modified)
+    })
 
     saved = ["jobs/job-0001.prn", "jobs/remainder.prn"].filter_map(
       name => scenarios.read_file_bytes(name)
@@ -258,29 +223,8 @@ test "a capture that's written again during the copy is refused, even with the s
     with scenarios {
   with_capture(simple_capture, () => {
     keeps_time = each(false, true)
-    var operation = 1
-    loop {
-      (run, was_written) = sim.pause_at_file_operation(
-        operation,
-        1m,
-        () => run_command("capture jobs-{operation}"),
-        _ => {
-          is_copying =
-            files_on_disk().any(name => name.starts_with(".partial") and name.ends_with(".prn"))
-
-          if is_copying { overwrite_capture(simple_capture, keeps_time) }
-          is_copying
-        },
-      )
-
-      expect was_written is not none  // The copy begins before the run ends.
-      if was_written == true {
-        expect run.exit_code == 2 and run.stderr.contains("changed")
-        break
-      }
-
-      operation += 1
-    }
+    (run, _) = interrupt_the_copy(_ => overwrite_capture(simple_capture, keeps_time))
+    expect run.exit_code == 2 and run.stderr.contains("changed")
   })
 }
 
@@ -304,6 +248,7 @@ data Outcome { run: CommandResult, files: List<List<u8>?> }
 
 fn split_into(folder: Str) -> Outcome {
   run = run_command("capture {folder}")
+  expect run.exit_code != 2 or run.stderr.contains("changed")  // Nothing else is wrong with it.
   names = run.stdout.words().filter(word => word.ends_with(".prn"))
   Outcome { run, files: names.map(name => scenarios.read_file_bytes("{folder}/{name}")) }
 }
@@ -313,34 +258,7 @@ test "whatever changes and whenever, a run splits one version of the capture or 
 ) with scenarios {
   before = concat(rewrite.map(pair => pair.0.bytes.bytes))
   after = concat(rewrite.map(pair => pair.1.bytes.bytes))
-  with_capture(after, () => {
-    outcome_after = split_into("after")
-    change_capture_silently(before)
-    outcome_before = split_into("before")
-
-    var operation = 1
-    loop {
-      change_capture_silently(before)
-      folder = "jobs-{operation}"
-      (outcome, change) = sim.pause_at_file_operation(
-        operation,
-        1m,
-        () => split_into(folder),
-        _ => change_capture_silently(after),
-      )
-
-      if outcome.run.exit_code == 2 {
-        expect change is not none and before != after
-        expect outcome.run.stdout == "" and outcome.run.stderr.contains("changed")
-        expect not scenarios.main_host().edit_disk(disk => disk.is_folder(folder))
-      } else {
-        expect outcome == outcome_before or outcome == outcome_after
-      }
-
-      if change is none { break }
-      operation += 1
-    }
-  })
+  with_capture(before, () => expect_one_version(before, after, is_silent: true, split_into))
 }
 
 // What follows a capture's last job.
@@ -459,26 +377,26 @@ fn expect_one_version(before: [u8], after: [u8], is_silent: Bool, run: fn(Str) -
   write_file("capture", before)
   outcome_before = run("before")
 
-  var operation = 1, refusals = 0
+  var sweep = Sweep.new(), refusals = 0
   loop {
     write_file("capture", before)
-    (outcome, change) = sim.pause_at_file_operation(
-      operation,
-      1m,
-      () => run("out-{operation}"),
-      _ => if is_silent { change_capture_silently(after) } else { write_file("capture", after) },
+    target = sweep.target()
+    (outcome, change) = sweep.interrupt(
+      () => run(target),
+      _ => {
+        if is_silent { change_capture_silently(after) } else { write_file("capture", after) }
+      },
     )
 
     if outcome.run.stderr.contains("changed") {
       expect change is not none and outcome.run.exit_code == 2 and outcome.run.stdout == ""
-      expect outcome.files.all(file => file is none)
+      expect metadata_at("./{target}") is none
       refusals += 1
     } else {
       expect outcome == outcome_before or outcome == outcome_after
     }
 
     if change is none { break }
-    operation += 1
   }
 
   expect (refusals > 0) == (before != after or not is_silent)
@@ -721,10 +639,7 @@ test "two reprints to one file act as if one ran after the other" with scenarios
 test "a reprint leaves its capture as it was, even if a killed reprint left that behind"
     with scenarios {
   with_capture(capture_to_pick_from, () => {
-    operation = each(1..=60)
-    was_killed = kill_run_at(operation, "--reprint 1,2 capture again")
-    if operation == 60 { expect not was_killed }  // So no operation was left out.
-
+    kill_anywhere("--reprint 1,2 capture again")
     file = each(files_on_disk())
     bytes = scenarios.read_file_bytes(file) else panic("it was just listed")
     _ = run_command("--reprint 1 {file} again")
@@ -860,15 +775,10 @@ test "two runs that replace one file act as if one ran after the other" with sce
 
 test "of two runs that find no FILE, at least one makes it, and it's whole" with scenarios {
   with_capture(capture_to_pick_from, () => {
-    operation = each(1..=60)
-    (first, second) = sim.pause_at_file_operation(
-      operation,
-      1m,
-      () => run_command("--reprint 1 --replace capture again"),
-      _ => run_command("--reprint 3 --replace capture again"),
+    (first, second) = interrupt_anywhere(
+      "--reprint 1 --replace capture again",
+      () => run_command("--reprint 3 --replace capture again"),
     )
-
-    if operation == 60 { expect second is none }  // So no operation was left out.
 
     file = scenarios.read_file_bytes("again")
     expect (first.exit_code == 0 and file == first_job)
@@ -879,15 +789,10 @@ test "of two runs that find no FILE, at least one makes it, and it's whole" with
 
 test "a capture that changes during the run leaves the old FILE" with scenarios {
   with_old_reprint(() => {
-    operation = each(1..=60)
-    (run, change) = sim.pause_at_file_operation(
-      operation,
-      1m,
-      () => run_command("--reprint 1 --replace capture again"),
-      _ => write_file("capture", concat([capture_to_pick_from, separator])),
+    (run, _) = interrupt_anywhere(
+      "--reprint 1 --replace capture again",
+      () => write_file("capture", concat([capture_to_pick_from, separator])),
     )
-
-    if operation == 60 { expect change is none }  // So no operation was left out.
 
     if run.exit_code == 0 {
       expect scenarios.read_file_bytes("again") == first_job
@@ -941,23 +846,10 @@ table Saver    | command: Str                    | job: Str {
   with_replace | "--reprint 1 --replace capture" | ""
 }
 
-// Kills a split into "jobs" part of the way, and returns the folder that has its first job.
-fn leave_unfinished_split() -> Text {
-  var operation = 1
-  loop {
-    expect kill_run_at(operation)
-    if files_on_disk().first_where(name => name.ends_with("/job-0001.prn")) is some(job) {
-      return job.trim_suffix("/job-0001.prn")
-    }
-
-    operation += 1
-  }
-}
-
 test "wherever a run saves, and however that's written, no later run clears it away"
     with scenarios {
   with_capture(simple_capture, () => {
-    tree = leave_unfinished_split()
+    tree = leave_unfinished_split(last_file: "job-0001.prn")
     on_machine(() => {
       io.make_folders("plain")
       io.make_folders(system.any_path("{tree}/empty"))
@@ -1025,39 +917,15 @@ test "another user's FOLDER that has files in it already exists, like any other"
 
 test "an empty FOLDER that goes to another group during the copy is left as it is" with scenarios {
   with_capture(simple_capture, () => {
-    is_there_at_first = each(false, true)
-    var operation = 1
-    loop {
-      folder: Path = "./jobs-{operation}"
-      if is_there_at_first { on_machine(() => io.make_folders(folder)) }
-      (run, was_given) = sim.pause_at_file_operation(
-        operation,
-        1m,
-        () => run_command("capture jobs-{operation}"),
-        _ => {
-          is_copying =
-            files_on_disk().any(name => name.starts_with(".partial") and name.ends_with(".prn"))
+    (run, folder) = interrupt_the_copy(
+      is_folder_there: each(false, true),
+      path => on_machine(() => {
+        io.make_folders(path)
+        file_details.chown(path, none, lp)
+      }),
+    )
 
-          if is_copying {
-            on_machine(() => {
-              io.make_folders(folder)
-              file_details.chown(folder, none, lp)
-            })
-          }
-
-          is_copying
-        },
-      )
-
-      expect was_given is not none  // The copy begins before the run ends.
-      if was_given == true {
-        expect run.exit_code == 2 and metadata_at(folder)?.group == lp
-        break
-      }
-
-      expect run.exit_code == 0
-      operation += 1
-    }
+    expect run.exit_code == 2 and metadata_at(folder)?.group == lp
   })
 }
 
