@@ -28,3 +28,11 @@ pub fn lines(texts: [Str]) -> Text { texts.join("\n") + "\n" }
 pub fn body_of(printed: Str) -> List<Text> {
   printed.lines()[1..].map(line => line.words().list().join(" "))
 }
+
+// A way to save the first job of "capture": the command's start, and where under its target that
+// is.
+pub table Saver | command: Str                    | job: Str {
+  split         | "capture"                       | "/job-0001.prn"
+  reprint       | "--reprint 1 capture"           | ""
+  with_replace  | "--reprint 1 --replace capture" | ""
+}
