@@ -97,6 +97,7 @@ test "--replace refuses a folder, a link, a pipe and the capture by any name" wi
       ("capture", "link", "it's a symbolic link, which isn't followed"),
       ("capture", "pipe", "it's a pipe, a socket or a device that can't be used here"),
       ("capture", "capture", is_the_capture),
+      ("capture", "./capture", is_the_capture),
       ("capture", "outbox/../capture", is_the_capture),
       ("capture", "twin", is_the_capture),
       ("link", "capture", is_the_capture),

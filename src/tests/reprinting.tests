@@ -87,6 +87,7 @@ test "a bad pick is quoted, and no file is made" with scenarios {
   (text, message) = each(
     ("1,2:3-4", "\"2:3-4\" names a page that isn't there: the table counts 3 pages"),
     ("04-", "\"04-\" names a job that isn't there: the capture has 3 jobs"),
+    ("9,2:2-1", "\"2:2-1\" is backwards"),
     ("1,,2", "\"\" is empty"),
     ("r", "\"r\" is the remainder, which is unfinished, so pick its pages, as in r:1-"),
     ("-x", "\"-x\" should look like 7, 7-9, 7-, 7:3, 7:3-5, 7:3- or r:3"),

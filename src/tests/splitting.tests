@@ -1,7 +1,7 @@
 // What a split or a listing gives: the files, the table and the report of damage.
 import server/scenarios { CommandResult, read_file, run_command }
 import ../main { with_capture }
-import ../samples { Jobs, capture_to_pick_from, eject, raster, raster_header, separator }
+import ../samples { Jobs, capture_to_pick_from, eject, first_job, raster, raster_header, separator }
 import ./machine { body_of, files_on_disk, lines }
 
 test "writes each job and the remainder to a file, and prints the table" with scenarios {
@@ -62,6 +62,57 @@ test "a raster header that's cut off is reported with its offset" with scenarios
       exit_code: 1,
       stdout: lines(["file           offset  bytes  pages", "remainder.prn       0      8      0"]),
       stderr: "splitjobs: the capture ends inside the raster header at offset 2\n",
+    }
+  })
+}
+
+test "a damaged capture's FOLDER is kept like any other, and its remainder is still damaged"
+    with scenarios {
+  damaged = concat(["p", eject, "q", raster_header(10), eject, separator])
+  with_capture(concat([first_job, damaged]), () => {
+    expect run_command("capture jobs") == CommandResult {
+      exit_code: 1,
+      stdout: lines([
+        "file           offset  bytes  pages",
+        "job-0001.prn        0     12      1",
+        "remainder.prn      12     24      1",
+      ]),
+      stderr: "splitjobs: the raster header at offset 19 declares 10 bytes, but the capture ends after 9\n",
+    }
+
+    expect run_command("capture jobs")
+      == CommandResult { exit_code: 2, stderr: "splitjobs: \"jobs\": it already exists\n" }
+    expect run_command("--list jobs/remainder.prn") == CommandResult {
+      exit_code: 1,
+      stdout: lines(["file           offset  bytes  pages", "remainder.prn       0     24      1"]),
+      stderr: "splitjobs: the raster header at offset 7 declares 10 bytes, but the capture ends after 9\n",
+    }
+  })
+}
+
+test "stray escapes, and images that hold part of a sequence, cut nothing" with scenarios {
+  images = concat([raster(""), raster("\u{1b}"), "END", raster("\u{1b}PAG"), "E"])
+  with_capture(concat(["\u{1b}", eject, images, separator, "x\u{1b}EN"]), () => {
+    expect run_command("capture jobs") == CommandResult {
+      stdout: lines([
+        "file           offset  bytes  pages",
+        "job-0001.prn        0     43      1",
+        "remainder.prn      43      4      0",
+      ]),
+    }
+  })
+}
+
+test "a listing counts the pages before a raster header that's cut off" with scenarios {
+  with_capture(concat([separator, "a", eject, raster_header(0)[..6]]), () => {
+    expect run_command("--list capture") == CommandResult {
+      exit_code: 1,
+      stdout: lines([
+        "file           offset  bytes  pages",
+        "job-0001.prn        0      4      0",
+        "remainder.prn       4     12      1",
+      ]),
+      stderr: "splitjobs: the capture ends inside the raster header at offset 10\n",
     }
   })
 }
