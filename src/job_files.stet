@@ -34,7 +34,7 @@ pub fn split(capture_path: Path, folder: Path) -> Layout {
   }
 
   (capture, metadata) = captures.open(capture_path)
-  mode = access.mode_for_copy(capture)
+  mode = access.mode_for_job_files(capture)
   var layout: Layout? = none
   new_folder.save(folder, (edit tree) => {
     size = capture.size()

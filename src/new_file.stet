@@ -37,7 +37,7 @@ pub fn save<E>(
   // A name that's free has to stay free, even with `may_replace`, so that withdrawing this file
   // can't lose one that came in the meantime.
   overwrite: system.Overwrite = if is_replacing { :any_file } else { :nothing }
-  mode = mode_like(access.mode_for_copy(source))
+  mode = access.mode_for_reprint(source)
   draft = match Disk.draft(folder, name.bytes, overwrite, mode) {
     :ok(file) => file
     :failed(reason) => fail io.error(path, reason)
@@ -148,15 +148,4 @@ fn withdraw(file: OpenFile, folder: OpenFile, name: FileName) {
   if not named.is_same_file(file_details.metadata_of(file)) { return }
   if FileControl.remove_in(folder, name.bytes) is :failed(reason) { fail reason }
   sync_name(file, folder)
-}
-
-// The umask is taken off this later.
-fn mode_like(source_mode: Int) -> Int {
-  claim 0 < result <= 0o666
-  claim if (source_mode & 0o040) == 0 { (result & 0o070) == 0 }
-  claim if (source_mode & 0o004) == 0 { (result & 0o007) == 0 }
-
-  group = if (source_mode & 0o040) == 0 { 0 } else { 0o060 }
-  others = if (source_mode & 0o004) == 0 { 0 } else { 0o006 }
-  0o600 + group + others
 }

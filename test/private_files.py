@@ -65,3 +65,11 @@ for mode in 0o600, 0o640, 0o604, 0o644:
     os.mkdir(f"plain-{mode:o}")
     for file in copies_in(f"plain-{mode:o}"):
         assert mode_of(file) == mode, f"with mode {mode:o}, {file} has mode {mode_of(file):o}"
+
+# Those who may only write to the capture keep that for job files, and get nothing for a reprint.
+os.umask(0)
+os.chmod("capture", 0o622)
+os.mkdir("write-only")
+for file in copies_in("write-only"):
+    is_reprint = os.path.dirname(file) == "write-only"
+    assert mode_of(file) == (0o600 if is_reprint else 0o622), f"{file} has mode {mode_of(file):o}"
