@@ -40,21 +40,11 @@ pub fn open(path: Path) -> (io.File, Metadata) {
   metadata = changes.settled_metadata(capture)
   if metadata.kind is :folder { fail capture.error(:is_folder) }
   if metadata.kind is not :file { fail capture.error(:not_file) }
-  if is_in_unfinished_save(path) {
+  if unfinished.holds(path) {
     fail error.other("the capture is among an unfinished run's files, so move it elsewhere first")
   }
 
   (capture, metadata)
-}
-
-// Whether the file is among those that a killed run left behind, which a save begins by removing.
-fn is_in_unfinished_save(path: Path) -> Bool {
-  // An open file may have no full path, if it was deleted or a folder above it is closed to us.
-  full_path = io.real_path(path) catch io.Error { reason: :missing | :denied, .. } {
-    path.display()
-  }
-
-  unfinished.is_on_path(full_path)
 }
 
 // Fails if the capture may have changed since it was opened, or holds more than the `size` bytes

@@ -13,11 +13,11 @@ import system
 import ./captures
 import ./job_files
 import ./new_file
-import ./new_folder
 import ./picks
 import ./report
 import ./reprint
 import ./scanner { Layout }
+import ./unfinished
 
 const exit_damaged = 1
 const exit_refused = 2
@@ -28,7 +28,7 @@ const exit_table_lost = 3
 // from there.
 claim never uses files except [
   files.read,
-  new_folder.open_to_read,
+  unfinished.open_to_read,
   file_trees.save_tree_with,
   file_trees.TreeWriter.add_file,
   Disk.open_to_change,

@@ -8,7 +8,6 @@ import unix
 import ./access { Rights }
 import ./unfinished
 
-const max_name_size = 255
 const set_group_id = 0o2000
 
 table Right   | noun: LogLine {
@@ -75,36 +74,13 @@ fn confirm_rights_are_kept(path: Path, parent: system.OpenFile) {
 }
 
 // Returns the rights of the folder that's being built. They depend on the disk and on what `parent`
-// hands down, so they're read from that folder, which is inside a hidden one beside `path`.
+// hands down, so they're read from that folder.
 fn new_rights(path: Path, parent: system.OpenFile, name: system.FileName) -> Rights {
-  hidden_name = concat([".partial-tree-of-", name.bytes])
-  if hidden_name.size > max_name_size { return usual_rights_in(parent) }
-
-  var hidden = open_to_read(path, parent, hidden_name)
-
-  // If a killed run's hidden folder can't be removed, the library makes another inside it.
-  inner_name = system.decode_file_name(hidden_name)
-  while hidden.exists(inner_name) { hidden = hidden.subfolder(inner_name) }
-
-  tree = hidden.list().first_where(entry => entry.stat.kind is :folder)
-    else fail io.error(path, :changed)
-  access.rights_of(hidden.subfolder(tree.name))
+  tree = unfinished.open_folder_being_built(path, parent, name) else return usual_rights_in(parent)
+  access.rights_of(tree)
 }
 
-// Opens a folder that the save of `path` has made beside it, which the limits allow only by way of
-// `parent`.
-fn open_to_read(path: Path, parent: system.OpenFile, name: [u8]) -> io.Folder {
-  claim never uses files except [files.read, Disk.open, file_details.folder_of]
-  claim before Disk.open(_, mode, _) { mode is :read }
-
-  match Disk.open(parent.entry(name), :read, :private) {
-    :ok(handle) => file_details.folder_of(io.File.of(handle, path.display()))
-    :failed(reason) => fail io.error(path, reason)
-  }
-}
-
-// With a very long name, the hidden folder has one that can't be worked out, so this goes by what
-// most disks do.
+// This goes by what most disks do, for when the new folder can't be found.
 fn usual_rights_in(parent: system.OpenFile) -> Rights {
   metadata = file_details.metadata_of(parent)
   hands_down_group = (metadata.mode & set_group_id) != 0
