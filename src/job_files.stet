@@ -6,7 +6,7 @@ import io
 import ./access
 import ./captures
 import ./changes { Checksum }
-import ./new_folder
+import ./whole_folder
 import ./scanner { Layout, Piece }
 
 const min_digits = 4
@@ -36,7 +36,7 @@ pub fn split(capture_path: Path, folder: Path) -> Layout {
   (capture, metadata) = captures.open(capture_path)
   mode = access.mode_for_job_files(capture)
   var layout: Layout? = none
-  new_folder.save(folder, (edit tree) => {
+  whole_folder.save(folder, (edit tree) => {
     size = capture.size()
     before_scan = changes.checksum_of(capture, size)
     scanned = captures.scan_file(capture, size)

@@ -6,7 +6,7 @@ import system
 import ./captures
 import ./changes { Checksum }
 import ./commands { Command }
-import ./new_file
+import ./whole_file
 import ./picks { Pick, Selection }
 import ./rules
 import ./scanner { Layout, Page, Piece }
@@ -115,7 +115,7 @@ pub fn write(picked: [Pick], capture_path: Path, file: Path, may_replace: Bool) 
 
   (capture, metadata) = captures.open(capture_path)
   var reprint: Reprint? = none
-  new_file.save(file, capture, may_replace, add => {
+  whole_file.save(file, capture, may_replace, add => {
     size = capture.size()
     before_scan = changes.checksum_of(capture, size)
     layout = captures.scan_file(capture, size)

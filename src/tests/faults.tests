@@ -42,7 +42,7 @@ test "whatever fails in a drop folder, FILE is the whole old file or the whole n
     expect run_command("--reprint 1 capture outbox/first").exit_code == 0
 
     // No program can sync a drop folder, so a power cut may undo a save that's finished.
-    // new_file.tests has what holds after one.
+    // whole_file.tests has what holds after one.
     command = "--reprint 2:2-,1 {options}capture outbox/again"
     scenarios.check_all_or_nothing(command, except: [:power_loss], second_run_lasts: false)
   })

@@ -1,4 +1,4 @@
-// Saves a folder that's new and whole, or not at all.
+// Saves a folder whole or not at all, under a free name or in an empty folder's place.
 import error
 import file_details
 import file_trees { TreeWriter }
@@ -6,6 +6,7 @@ import io
 import system
 import unix
 import ./access { Rights }
+import ./parents
 import ./unfinished
 
 const set_group_id = 0o2000
@@ -20,7 +21,7 @@ table Right   | noun: LogLine {
 // the same owner, group and access lists, but of nothing else. A failure that may leave the
 // new folder says so.
 pub fn save<E>(path: Path, fill: fn(edit TreeWriter) fails E | error.Error) {
-  parent = open_parent(path)
+  parent = parents.open_to_look(path)
   if unfinished.would_hold(path, parent) {
     fail error.other("the folder would be among an unfinished run's files, so put it elsewhere")
   }
@@ -87,14 +88,5 @@ fn usual_rights_in(parent: system.OpenFile) -> Rights {
   Rights {
     user: Process.user(),
     group: if hands_down_group { metadata.group } else { Process.group() },
-  }
-}
-
-// Unlike file_details.with_parent, this works for a path that ends in a slash, and in a folder that
-// can't be listed.
-fn open_parent(path: Path) -> system.OpenFile {
-  match FileInfo.open_parent(path, :read) {
-    :ok(parent) => parent
-    :failed(reason) => fail io.error(path, reason)
   }
 }

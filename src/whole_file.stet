@@ -1,4 +1,4 @@
-// Saves a file that's new and whole, or not at all.
+// Saves a file whole or not at all, under a free name or in an old file's place.
 //
 // This takes the steps of a save by itself, since file_changes needs an io.Folder, and that can't
 // be had for a drop folder, which we may write to but not list.
@@ -8,6 +8,7 @@ import io
 import system { FileName, OpenFile }
 import unix
 import ./access
+import ./parents
 import ./unfinished
 
 // Saves the bytes that `fill` adds, unless anything has that name, even a link. With `may_replace`,
@@ -29,7 +30,8 @@ pub fn save<E>(
     confirm_replaceable(path, source)
   }
 
-  (folder, name) = open_place(path)
+  folder = parents.open_to_change(path)
+  name = path.name() else fail io.error(path, :invalid)
   if unfinished.would_hold(path, folder) {
     fail error.other("the file would be among an unfinished run's files, so put it elsewhere")
   }
@@ -65,22 +67,6 @@ pub fn save<E>(
   }
 
   _ = Disk.close(draft)  // The file and its name are synced, so a failure here loses nothing.
-}
-
-// Returns the folder that would hold the file, which is good only for that name, and the name.
-fn open_place(path: Path) -> (OpenFile, FileName) {
-  // The port would drop a slash at the end, and so make a file of what was meant as a folder.
-  if path.display().ends_with("/") {
-    fail io.error(path, if io.stat_no_follow(path) is none { :missing } else { :not_folder })
-  }
-
-  folder = match Disk.open_to_change(:path(path)) {
-    :ok(handle) => handle
-    :failed(reason) => fail io.error(path, reason)
-  }
-
-  name = path.name() else fail io.error(path, :invalid)
-  (folder, name)
 }
 
 fn write<E>(path: Path, draft: OpenFile, fill: fn(fn([u8]) fails io.Error) fails E | io.Error) {
