@@ -11,8 +11,8 @@ import file_trees
 import io
 import system
 import ./captures
+import ./drafts { Draft }
 import ./job_files
-import ./whole_file
 import ./picks
 import ./report
 import ./reprint
@@ -35,8 +35,8 @@ claim never uses files except [
   Disk.draft,
   Disk.publish,
   Disk.close,
-  whole_file.discard,
-  whole_file.withdraw,
+  Draft.discard,
+  Draft.withdraw,
   Disk.sync,
   system.OpenFile.write_at,
 ]
@@ -49,9 +49,9 @@ claim before Disk.draft(_, _, overwrite, _) {
 }
 
 // A run that may have replaced a file withdraws nothing, since that would leave neither.
-claim before whole_file.withdraw(_, _, _) { whole_file.commit failed _ and not found_name_taken() }
+claim before Draft.withdraw(_) { Draft.commit failed _ and not found_name_taken() }
 
-claim before whole_file.discard(_) { Disk.publish never returned :done }
+claim before Draft.discard(_) { Disk.publish never returned :done }
 
 spec fn was_told_to_replace() -> Bool {
   any cli.read<Options>(_, _, _, _, _) returned options { options.replace }
