@@ -66,7 +66,10 @@ pub fn Draft.commit(self) {
 // Takes the name away again, so that a failed save leaves no file. Any other file of that name
 // stays.
 pub fn Draft.withdraw(self) {
-  claim never uses files except [files.read, FileControl.remove_in, Draft.sync_name]
+  claim never uses files except [files.read, FileControl.remove_in, Disk.sync]
+  claim before FileControl.remove_in(folder, name) {
+    folder.id() == @folder.id() and name == @name.bytes
+  }
 
   named = match FileInfo.stat(@folder.entry(@name.bytes), follow: false) {
     :ok(metadata) => metadata
@@ -83,7 +86,12 @@ pub fn Draft.withdraw(self) {
 pub fn Draft.close(self) { _ = Disk.close(@file) }
 
 // Removes the hidden file. If that fails, the next save removes it.
-fn Draft.discard(self) { _ = Disk.unlink(@file) }
+fn Draft.discard(self) {
+  claim never uses files except [Disk.unlink]
+  claim before Disk.unlink(file) { file.id() == @file.id() }
+
+  _ = Disk.unlink(@file)
+}
 
 fn Draft.sync_name(self) {
   sync(@folder) catch reason {
