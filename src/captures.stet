@@ -3,11 +3,14 @@ import error
 import io
 import unix { Metadata }
 import ./changes { Checksum }
-import ./scanner { Layout, Page }
+import ./scanner { Layout, Page, Piece }
 import ./unfinished
 
 const scan_window_size = 1 << 16
 pub const copy_buffer_size = 1 << 18
+
+// An open capture. `opened` is its metadata from before any of it was read.
+pub type Capture { pub readonly file: io.File, opened: Metadata }
 
 // Returns how the capture divides up, just as splitting it would, and writes nothing.
 pub fn list(path: Path) -> Layout {
@@ -18,13 +21,8 @@ pub fn list(path: Path) -> Layout {
 
   claim if succeeds { was_read_to_its_end(path, result) }
 
-  (capture, metadata) = open(path)
-  size = capture.size()
-  before_scan = changes.checksum_of(capture, size)
-  layout = scan_file(capture, size)
-  after_scan = changes.checksum_of(capture, size)
-  confirm_unchanged(capture, metadata, size, before_scan, after_scan)
-  layout
+  capture = open(path)
+  capture.scan_unchanged((_, size) => changes.checksum_of(capture.file, size))
 }
 
 // No byte is left unread: the pieces end where a read finds no more, whatever the file's size says.
@@ -34,31 +32,40 @@ pub spec fn was_read_to_its_end(path: Path, layout: Layout) -> Bool {
   }
 }
 
-// Returns the open capture, and its metadata for `confirm_unchanged`.
-pub fn open(path: Path) -> (io.File, Metadata) {
-  capture = io.open(path)
-  metadata = changes.settled_metadata(capture)
-  if metadata.kind is :folder { fail capture.error(:is_folder) }
-  if metadata.kind is not :file { fail capture.error(:not_file) }
+pub fn open(path: Path) -> Capture {
+  file = io.open(path)
+  opened = changes.settled_metadata(file)
+  if opened.kind is :folder { fail file.error(:is_folder) }
+  if opened.kind is not :file { fail file.error(:not_file) }
   if unfinished.holds(path) {
     fail error.other("the capture is among an unfinished run's files, so move it elsewhere first")
   }
 
-  (capture, metadata)
+  Capture { file, opened }
+}
+
+// Returns how the capture divides up, once it's sure that the capture hasn't changed. A command
+// does its own work in `read_again`, which is given the pieces and the capture's size, and returns
+// the checksum of all those bytes as it found them. Call this inside a save, so that a change stops
+// it.
+pub fn Capture.scan_unchanged<E>(
+  self,
+  read_again: fn([Piece], Size) -> Checksum fails E,
+) -> Layout {
+  size = @file.size()
+  before_scan = changes.checksum_of(@file, size)
+  layout = scan_file(@file, size)
+  after_scan = read_again(layout.pieces, size)
+  @confirm_unchanged(size, before_scan, after_scan)
+  layout
 }
 
 // Fails if the capture may have changed since it was opened, or holds more than the `size` bytes
 // that were scanned.
-pub fn confirm_unchanged(
-  capture: io.File,
-  opened: Metadata,
-  size: Size,
-  before_scan: Checksum,
-  after_scan: Checksum,
-) {
-  has_more = capture.read_exact(size, 1) is not none
-  if after_scan != before_scan or has_more { fail capture.error(:changed) }
-  changes.fail_if_changed(capture, since: opened)
+fn Capture.confirm_unchanged(self, size: Size, before_scan: Checksum, after_scan: Checksum) {
+  has_more = @file.read_exact(size, 1) is not none
+  if after_scan != before_scan or has_more { fail @file.error(:changed) }
+  changes.fail_if_changed(@file, since: @opened)
 }
 
 pub fn scan_file(capture: io.File, size: Size, wanted: Set<Page> = Set()) -> Layout {

@@ -33,19 +33,15 @@ pub fn split(capture_path: Path, folder: Path) -> Layout {
     }
   }
 
-  (capture, metadata) = captures.open(capture_path)
-  mode = access.mode_for_job_files(capture)
+  capture = captures.open(capture_path)
+  mode = access.mode_for_job_files(capture.file)
   var layout: Layout? = none
   whole_folder.save(folder, (edit tree) => {
-    size = capture.size()
-    before_scan = changes.checksum_of(capture, size)
-    scanned = captures.scan_file(capture, size)
-    var copied = Checksum.new()
-    _ = copy_pieces(capture, scanned.pieces, mode, edit tree, edit copied)
-
-    // This is inside the save, so that nothing is saved if it fails.
-    captures.confirm_unchanged(capture, metadata, size, before_scan, after_scan: copied)
-    layout = scanned
+    layout = capture.scan_unchanged((pieces, _) => {
+      var copied = Checksum.new()
+      _ = copy_pieces(capture.file, pieces, mode, edit tree, edit copied)
+      copied
+    })
   })
 
   layout else panic("a save that succeeds has called its function")

@@ -3,7 +3,7 @@ part proofs/reprint
 
 import io
 import system
-import ./captures
+import ./captures { Capture }
 import ./changes { Checksum }
 import ./commands { Command }
 import ./whole_file
@@ -110,25 +110,24 @@ pub fn write(picked: [Pick], capture_path: Path, file: Path, may_replace: Bool) 
 
   // A run that's refused, or that stops part of the way, leaves an old file as it was.
   claim before Disk.publish(_, _, _) {
-    copy_rows returned _ and captures.confirm_unchanged returned _
+    copy_rows returned _ and Capture.confirm_unchanged returned _
   }
 
-  (capture, metadata) = captures.open(capture_path)
+  capture = captures.open(capture_path)
   var reprint: Reprint? = none
-  whole_file.save(file, capture, may_replace, add => {
-    size = capture.size()
-    before_scan = changes.checksum_of(capture, size)
-    layout = captures.scan_file(capture, size)
-    rows = locate(capture, size, picks.select(picked, layout.pieces))
+  whole_file.save(file, capture.file, may_replace, add => {
+    var rows = List<Row>()
+    layout = capture.scan_unchanged((pieces, size) => {
+      rows = locate(capture.file, size, picks.select(picked, pieces))
 
-    // Only parts of the capture are copied, so all of it is read again to check it, and each part
-    // is then checked against that reading.
-    offsets = rows.flat_map(row => [row.start, row.end]) + [size]
-    checksums = changes.checksums_before(capture, offsets)
-    _ = copy_rows(capture, rows, checksums, add)
+      // Only parts of the capture are copied, so all of it is read again to check it, and each part
+      // is then checked against that reading.
+      offsets = rows.flat_map(row => [row.start, row.end]) + [size]
+      checksums = changes.checksums_before(capture.file, offsets)
+      _ = copy_rows(capture.file, rows, checksums, add)
+      checksum_at(checksums, size)
+    })
 
-    // This is inside the save, so that nothing is saved if it fails.
-    captures.confirm_unchanged(capture, metadata, size, before_scan, checksum_at(checksums, size))
     reprint = Reprint { layout, rows }
   })
 
