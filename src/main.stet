@@ -11,6 +11,7 @@ import file_trees
 import io
 import system
 import ./captures
+import ./command_line
 import ./drafts { Draft }
 import ./job_files
 import ./picks
@@ -45,7 +46,8 @@ claim before file_trees.save_tree_with(_, options, _) { not options.replace_targ
 
 // Nothing is replaced without --replace. With it, the new file inherits nothing from the old one.
 claim before Disk.draft(_, _, overwrite, _) {
-  overwrite is :nothing or (overwrite is :any_file and was_told_to_replace() and found_name_taken())
+  overwrite is :nothing
+    or (overwrite is :any_file and command_line.was_told_to_replace() and found_name_taken())
 }
 
 // A run that may have replaced a file withdraws nothing, since that would leave neither.
@@ -53,51 +55,12 @@ claim before Draft.withdraw(_) { Draft.commit failed _ and not found_name_taken(
 
 claim before Draft.discard(_) { Disk.publish never returned :done }
 
-spec fn was_told_to_replace() -> Bool {
-  any cli.read<Options>(_, _, _, _, _) returned options { options.replace }
-}
-
 spec fn found_name_taken() -> Bool {
   any io.stat_no_follow(_) returned found { found is not none }
 }
 
-// Cuts a capture of the printer's stream into its jobs, and counts each job's pages.
-// To reprint: splitjobs --reprint PICKS [--replace] CAPTURE FILE
-data Options {
-  list: Bool,             // only print the table, so give no FOLDER
-  reprint: cli.AnyText?,  // copy jobs and pages, such as 2,4-6,7:3-5,r:1-, to a new FILE
-  replace: Bool,          // with --reprint, replace FILE if it's a regular file
-  capture: cli.File,      // the captured stream
-  target: cli.File?,      // a new or empty folder for the job files, or with --reprint, the FILE
-}
-
-Options is cli.Cli {
-  reprint as "--reprint PICKS", capture as "CAPTURE", target as "FOLDER"
-}
-
 fn complain(exit_code: u8, message: Str) -> u8 {
   io.report(exit_code, "splitjobs: {system.unquoted_line(message)}")
-}
-
-fn refuse_arguments(message: LogLine) -> u8 { cli.report(cli.invalid("splitjobs", message)) }
-
-// The last operand is declared as FOLDER, but in a reprint it's FILE.
-fn report_arguments(e: cli.Error) -> u8 {
-  if e.reason is not :no_path | :too_few | :too_many or not asks_for_reprint() {
-    return cli.report(e)
-  }
-
-  refuse_arguments(system.unquoted_line("{e}".replace("FOLDER", "FILE")))
-}
-
-// This is for a command line that couldn't be read as Options.
-fn asks_for_reprint() -> Bool {
-  for argument in Env.args() {
-    if argument == "--" { break }
-    if argument.cut('=').0 == "--reprint" { return true }
-  }
-
-  false
 }
 
 // A damaged capture never gets exit code 0, and a sound one never gets 1.
@@ -128,24 +91,11 @@ fn main() -> u8 {
   claim every reprint.write(_, _, _, _) failed _ { result == 2 }
   claim after reprint.write(_, _, _, _) returned written { has_reported_damage(written.layout) }
 
-  options = cli.read<Options>("splitjobs", reject_repeats: true) catch e {
-    return report_arguments(e)
-  }
-
-  if options.replace and (options.list or options.reprint is none) {
-    return refuse_arguments("--replace goes only with --reprint, and not with --list or a FOLDER")
-  }
-
-  capture = options.capture.path()
-  match (options.list, options.reprint, options.target) {
-    (false, none, some(folder)) => split(capture, folder.path())
-    (false, none, none) => refuse_arguments("too few arguments for CAPTURE FOLDER: expected 2")
-    (true, none, none) => list(capture)
-    (true, none, some(_)) => refuse_arguments("too many arguments for --list CAPTURE: expected 1")
-    (false, some(text), some(file)) =>
-      reprint_picks(text.text(), capture, file.path(), options.replace)
-    (false, some(_), none) => refuse_arguments("too few arguments for CAPTURE FILE: expected 2")
-    (true, some(_), _) => refuse_arguments("--list and --reprint can't be used together")
+  command = command_line.read() catch e { return cli.report(e) }
+  match command {
+    :split(capture, folder) => split(capture, folder)
+    :list(capture) => list(capture)
+    :reprint(text, capture, file, may_replace) => reprint_picks(text, capture, file, may_replace)
   }
 }
 
