@@ -39,7 +39,7 @@ fn lay_out(rows: [List<Text>]) -> Text {
   unicode.format_table(rows, [:left, :right, :right, :right])
 }
 
-pub fn describe_overrun(overrun: Overrun) -> Text {
+pub fn describe_overrun(overrun: Overrun) -> LogLine {
   match overrun {
     :in_header(offset) => "the capture ends inside the raster header at offset {offset}"
     :in_image(offset, declared, available) => {
