@@ -1,4 +1,4 @@
-# What the scripts on permissions and disk faults share.
+# What the Python scripts share. Each runs the built program, $PROGRAM, and starts in an empty folder.
 import errno
 import os
 import shutil
@@ -6,7 +6,9 @@ import struct
 import subprocess
 import sys
 
-JOB = b"one\x1bPAGE\x1bEND"
+SEPARATOR, EJECT = b"\x1bEND", b"\x1bPAGE"
+JOB = b"one" + EJECT + SEPARATOR
+LARGEST_IMAGE = 2**32 - 1  # No header can declare more.
 LP = 7  # Any user and group that aren't ours will do.
 
 # An access list is a list of (kind, id, permissions), in this order of kinds.
@@ -24,9 +26,41 @@ def write(path, contents):
         file.write(contents)
 
 
-def run(*arguments, under=()):
+def raster_header(length):
+    return b"\x1bIMG" + length.to_bytes(4, "big")
+
+
+DECOY = SEPARATOR + EJECT + raster_header(7)
+
+
+# Returns a page with up to `longest` bytes of text, and as many of an image that's made of nothing
+# but commands.
+def random_page(rng, longest):
+    image = (DECOY * (longest // len(DECOY) + 1))[rng.randrange(len(DECOY)) : rng.randrange(longest)]
+    return b"t" * rng.randrange(longest) + raster_header(len(image)) + image + EJECT
+
+
+# Writes a capture that begins with the largest image, so that the offsets of `rest` need over 32
+# bits, and returns where that starts. The image is a hole in the file, and takes no room on the disk.
+def write_after_largest_image(path, rest):
+    with open(path, "wb") as capture:
+        capture.write(raster_header(LARGEST_IMAGE))
+        start = capture.seek(LARGEST_IMAGE, os.SEEK_CUR)
+        capture.write(rest)
+    return start
+
+
+def run(*arguments, under=(), timeout=60):
     command = [*under, os.environ["PROGRAM"], *arguments]
-    return subprocess.run(command, capture_output=True, text=True, timeout=60)
+    return subprocess.run(command, capture_output=True, text=True, timeout=timeout)
+
+
+# Runs the program for as long as a large capture takes. Returns the table's lines after its heading,
+# with single spaces, and what went to standard error.
+def run_for_table(*arguments, exit_code=0):
+    result = run(*arguments, timeout=None)
+    assert result.returncode == exit_code, (result.returncode, result.stderr)
+    return [" ".join(line.split()) for line in result.stdout.splitlines()[1:]], result.stderr
 
 
 def skip(reason):

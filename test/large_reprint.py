@@ -1,38 +1,27 @@
 #!/usr/bin/env python3
-# Runs the built program, $PROGRAM, to list and reprint large captures. It starts in an empty folder.
+# Lists and reprints large captures.
 import os
 import random
-import subprocess
 
-SEPARATOR, EJECT = b"\x1bEND", b"\x1bPAGE"
-
-
-def raster_header(length):
-    return b"\x1bIMG" + length.to_bytes(4, "big")
+from helpers import EJECT, JOB, SEPARATOR
+from helpers import random_page, read, run_for_table, write, write_after_largest_image
 
 
-# Returns the lines after the table's heading, with single spaces.
-def run(*arguments):
-    done = subprocess.run([os.environ["PROGRAM"], *arguments], capture_output=True, text=True)
-    assert done.returncode == 0, (done.returncode, done.stderr)
-    return [" ".join(line.split()) for line in done.stdout.splitlines()[1:]]
+def rows_of(*arguments):
+    rows, _ = run_for_table(*arguments)
+    return rows
 
 
 # There are about as many picks as fit in one argument, in no order. Some pages are longer than any
-# buffer, and the images are made of nothing but commands.
+# buffer.
 def many_picks():
     rng = random.Random(1)
-    decoys = (SEPARATOR + EJECT + raster_header(7)) * 40_000
     pages, starts = [], [len(SEPARATOR)]
     for number in range(50_000):
-        longest = 600_000 if number % 1000 == 0 else 500
-        image = decoys[rng.randrange(17) : rng.randrange(longest)]
-        pages.append(b"t" * rng.randrange(longest) + raster_header(len(image)) + image + EJECT)
+        pages.append(random_page(rng, longest=600_000 if number % 1000 == 0 else 500))
         starts.append(starts[-1] + len(pages[-1]))
 
-    with open("many", "wb") as capture:
-        capture.writelines([SEPARATOR, *pages, b"tail", SEPARATOR])
-
+    write("many", b"".join([SEPARATOR, *pages, b"tail", SEPARATOR]))
     firsts = [rng.randrange(len(pages) - 2) for _ in range(9_000)]
     spans = [(first, first + rng.randrange(1, 4)) for first in firsts] + [(0, len(pages))]
     names = [f"2:{first + 1}-{end}" for first, end in spans]
@@ -43,34 +32,25 @@ def many_picks():
     ]
 
     total = sum(end - first for first, end in spans)
-    assert run("--reprint", ",".join(names), "many", "many-again") == rows + [f"total pages: {total}"]
-    with open("many-again", "rb") as file:
-        assert file.read() == b"".join(jobs)
+    assert rows_of("--reprint", ",".join(names), "many", "many-again") == rows + [f"total pages: {total}"]
+    assert read("many-again") == b"".join(jobs)
 
-    assert [row.split()[2:] for row in run("--list", "many-again")] == [row.split()[2:] for row in rows]
+    assert [row.split()[2:] for row in rows_of("--list", "many-again")] == [row.split()[2:] for row in rows]
 
 
-# The image is the longest that a header can declare, so the page after it lies beyond 32 bits. It's a
-# hole in the file, and takes no room on the disk.
 def after_the_largest_raster():
-    length = 2**32 - 1
-    with open("largest", "wb") as capture:
-        capture.write(raster_header(length))
-        capture.seek(length, os.SEEK_CUR)
-        capture.write(EJECT + b"two" + EJECT + SEPARATOR)
-
-    second_page = 8 + length + 5
-    assert run("--list", "largest") == [f"job-0001.prn 0 {second_page + 12} 2"]
-    assert run("--reprint", "1:2", "largest", "last") == [f"1:2-2 {second_page} 12 1", "total pages: 1"]
-    with open("last", "rb") as file:
-        assert file.read() == b"two" + EJECT + SEPARATOR
+    second_page = write_after_largest_image("largest", EJECT + b"two" + EJECT + SEPARATOR) + len(EJECT)
+    assert rows_of("--list", "largest") == [f"job-0001.prn 0 {second_page + 12} 2"]
+    assert rows_of("--reprint", "1:2", "largest", "last") == [f"1:2-2 {second_page} 12 1", "total pages: 1"]
+    assert read("last") == b"two" + EJECT + SEPARATOR
 
 
 # A short reprint takes the place of a file that's over 4 GiB long.
 def replacing_a_large_file():
-    assert run("--reprint", "1", "--replace", "last", "largest") == ["1 0 12 1", "total pages: 1"]
-    with open("largest", "rb") as file:
-        assert file.read(100) == b"two" + EJECT + SEPARATOR
+    write("short", JOB)
+    write_after_largest_image("long", SEPARATOR)
+    assert rows_of("--reprint", "1", "--replace", "short", "long") == ["1 0 12 1", "total pages: 1"]
+    assert os.path.getsize("long") == len(JOB) and read("long") == JOB
 
 
 many_picks()
