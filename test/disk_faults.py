@@ -39,12 +39,10 @@ CALLS = (
 
 # Each way to save: the arguments, what's in place beforehand, and the file that has the job.
 REPRINT = ["--reprint", "1", "capture", "place/out"]
-SAVES = [
-    (["capture", "place/out"], lambda: None, "place/out/job-0001.prn"),
-    (["capture", "place/out"], lambda: os.mkdir("place/out"), "place/out/job-0001.prn"),
-    (REPRINT, lambda: None, "place/out"),
-    (["--replace", *REPRINT], lambda: write("place/out", b"old"), "place/out"),
-]
+NEW_FOLDER = ["capture", "place/out"], lambda: None, "place/out/job-0001.prn"
+EMPTY_FOLDER = ["capture", "place/out"], lambda: os.mkdir("place/out"), "place/out/job-0001.prn"
+NEW_FILE = REPRINT, lambda: None, "place/out"
+OLD_FILE = ["--replace", *REPRINT], lambda: write("place/out", b"old"), "place/out"
 
 
 def check(arguments, prepare, file, options):
@@ -62,7 +60,7 @@ def check(arguments, prepare, file, options):
     return read("calls").decode().splitlines()
 
 
-for save in SAVES:
+for save in NEW_FOLDER, EMPTY_FOLDER, NEW_FILE, OLD_FILE:
     # This starts at the last write, since what fails before that can't have been saved.
     calls = [line.partition("(")[0] for line in check(*save, [])]
     last_write = len(calls) - 1 - calls[::-1].index("pwrite64")
@@ -75,11 +73,11 @@ for save in SAVES:
 # A new FILE is withdrawn if its folder can't be synced, but that can fail too.
 for call, error in itertools.product(("unlinkat", "newfstatat"), ("EIO", "EROFS")):
     faults = ["-e", "inject=fsync:error=EIO:when=2+"]
-    calls = [line.partition("(")[0] for line in check(*SAVES[2], faults)]
+    calls = [line.partition("(")[0] for line in check(*NEW_FILE, faults)]
     count = calls[: calls.index("renameat2")].count(call) + 1
-    check(*SAVES[2], [*faults, "-e", f"inject={call}:error={error}:when={count}+"])
+    check(*NEW_FILE, [*faults, "-e", f"inject={call}:error={error}:when={count}+"])
 
 # On a disk such as NFS, a new FILE gets its name by a link, and the hidden name is then removed.
 for error, when in itertools.product(("EIO", "EACCES"), ("1", "1+")):
     by_link = ["-e", "inject=renameat2:error=EINVAL"]
-    check(*SAVES[2], [*by_link, "-e", f"inject=unlinkat:error={error}:when={when}"])
+    check(*NEW_FILE, [*by_link, "-e", f"inject=unlinkat:error={error}:when={when}"])
