@@ -1,6 +1,8 @@
 #!/bin/sh
-# Tests the output and exit codes of the built program, $PROGRAM. It runs in an empty folder.
+# Tests the output and exit codes of the built program, $PROGRAM. Each check has a folder of its own,
+# which holds only the file "capture", with mode 644.
 set -eu
+umask 022
 
 # Runs a command, saves what it prints in the files out and err, and checks its exit code.
 expect_exit() {
@@ -18,111 +20,178 @@ expect_text() {
   grep -qF -- "$2" "$1" || { echo "expected '$2' in $1, but got: $(cat "$1")"; exit 1; }
 }
 
-printf 'one\033PAGE\033ENDtwo\033IMG\0\0\0\4\033END\033PAGE\033PAGE\033ENDthr' > capture
-cat > expected <<'END'
+expect_mode() {
+  ls -l "$1" > listing
+  expect_text listing "$2"
+}
+
+print_capture() {
+  printf 'one\033PAGE\033ENDtwo\033IMG\0\0\0\4\033END\033PAGE\033PAGE\033ENDthr'
+}
+
+expect_table_of_capture() {
+  diff - out <<'END'
 file           offset  bytes  pages
 job-0001.prn        0     12      1
 job-0002.prn       12     29      2
 remainder.prn      41      3      0
 END
-expect_exit 0 "$PROGRAM" capture jobs
-diff expected out
-cat jobs/* | cmp - capture
-expect_exit 0 "$PROGRAM" --list capture
-diff expected out
+}
 
-# An empty folder may be used, and a private capture gives private files.
-mkdir private
-chmod 600 capture
-expect_exit 0 "$PROGRAM" capture private
-ls -l private/job-0001.prn > listing
-expect_text listing '-rw-------'
+# Makes one of each thing that can have FILE's name.
+take_names() {
+  echo old > file
+  : > empty
+  mkdir folder
+  echo old > folder/file
+  ln -s nowhere link
+  ln -s empty link-to-file
+  mkfifo printer
+  ln capture twin
+}
 
-# So it does with a reprint, whose file has to be new.
-expect_exit 0 "$PROGRAM" --reprint 2:2,1 capture again
-printf '\033PAGE\033ENDone\033PAGE\033END' | cmp - again
-ls -l again > listing
-expect_text listing '-rw-------'
-: > empty
-ln -s nowhere link
-for taken in again empty link jobs jobs/ /dev/null; do
-  expect_exit 2 "$PROGRAM" --reprint 1 capture "$taken"
-  expect_text err 'it already exists'
-done
-test ! -s empty
-test ! -e nowhere
+expect_names_untouched() {
+  echo old | cmp - file
+  test ! -s empty
+  echo old | cmp - folder/file
+  test -L link
+  test ! -e nowhere
+  test -L link-to-file
+  test -p printer
+  print_capture | cmp - capture
+}
 
-# With --replace it may be a regular file, which passes on neither its bytes nor its permissions.
-chmod 444 again
-ln again earlier
-expect_exit 0 "$PROGRAM" --reprint 1 --replace capture again
-printf 'one\033PAGE\033END' | cmp - again
-printf '\033PAGE\033ENDone\033PAGE\033END' | cmp - earlier
-ls -l again > listing
-expect_text listing '-rw-------'
+a_capture_is_split_and_listed() {
+  expect_exit 0 "$PROGRAM" capture jobs
+  expect_table_of_capture
+  cat jobs/* | cmp - capture
+  expect_exit 0 "$PROGRAM" --list capture
+  expect_table_of_capture
+}
 
-cp capture public
-chmod 644 public
-(umask 027; expect_exit 0 "$PROGRAM" --replace --reprint 1 public again)
-ls -l again > listing
-expect_text listing '-rw-r-----'
+a_private_capture_gives_private_files_in_an_empty_folder() {
+  chmod 600 capture
+  mkdir jobs
+  expect_exit 0 "$PROGRAM" capture jobs
+  expect_mode jobs/job-0001.prn '-rw-------'
+}
 
-mkfifo printer
-ln -s empty link-to-file
-ln capture twin
-for taken in link link-to-file jobs jobs/ empty/ printer /dev/null capture ./capture twin; do
-  expect_exit 2 "$PROGRAM" --reprint 1 --replace capture "$taken"
-  expect_text err "$taken"
-done
-test -L link
-test -L link-to-file
-test -p printer
-test ! -s empty
-test ! -e nowhere
-cmp capture public
+a_private_capture_gives_a_private_reprint() {
+  chmod 600 capture
+  expect_exit 0 "$PROGRAM" --reprint 2:2,1 capture again
+  printf '\033PAGE\033ENDone\033PAGE\033END' | cmp - again
+  expect_mode again '-rw-------'
+}
 
-# Nothing is saved among an unfinished run's files, even by a plain name from inside them.
-mkdir -p .partial-tree-of-killed/.partial-tree-7
-(
+a_reprint_needs_a_free_name() {
+  take_names
+  for taken in file empty link folder folder/ /dev/null; do
+    expect_exit 2 "$PROGRAM" --reprint 1 capture "$taken"
+    expect_text err 'it already exists'
+  done
+  expect_names_untouched
+}
+
+a_replaced_file_passes_on_neither_its_bytes_nor_its_permissions() {
+  chmod 600 capture
+  echo 'an old file that is longer than the reprint' > old
+  cp old again
+  chmod 444 again
+  ln again twin
+  expect_exit 0 "$PROGRAM" --reprint 1 --replace capture again
+  printf 'one\033PAGE\033END' | cmp - again
+  cmp old twin
+  expect_mode again '-rw-------'
+}
+
+a_replacement_obeys_the_umask() {
+  echo old > again
+  chmod 600 again
+  umask 027
+  expect_exit 0 "$PROGRAM" --replace --reprint 1 capture again
+  expect_mode again '-rw-r-----'
+}
+
+only_a_regular_file_is_replaced_and_never_the_capture() {
+  take_names
+  for taken in link link-to-file folder folder/ empty/ printer /dev/null capture ./capture twin; do
+    expect_exit 2 "$PROGRAM" --reprint 1 --replace capture "$taken"
+    expect_text err "$taken"
+  done
+  expect_names_untouched
+}
+
+nothing_is_saved_from_inside_an_unfinished_run() {
+  mkdir -p .partial-tree-of-killed/.partial-tree-7
   cd .partial-tree-of-killed/.partial-tree-7
   expect_exit 2 "$PROGRAM" ../../capture kept
   expect_text err unfinished
   expect_exit 2 "$PROGRAM" --reprint 1 ../../capture kept
   expect_text err unfinished
   test ! -e kept
-)
+}
 
-expect_exit 2 "$PROGRAM" --reprint '' capture unmade
-expect_text err 'the pick "" is empty'
-test ! -e unmade
+an_empty_pick_is_refused() {
+  expect_exit 2 "$PROGRAM" --reprint '' capture again
+  expect_text err 'the pick "" is empty'
+  test ! -e again
+}
 
-printf 'ab\033IMG\0\0\1\0abc' > damaged
-expect_exit 1 "$PROGRAM" damaged salvaged
-expect_text err 'at offset 2 declares 256 bytes'
-cmp salvaged/remainder.prn damaged
+a_damaged_capture_is_reported_and_split() {
+  printf 'ab\033IMG\0\0\1\0abc' > damaged
+  expect_exit 1 "$PROGRAM" damaged jobs
+  expect_text err 'at offset 2 declares 256 bytes'
+  cmp jobs/remainder.prn damaged
+}
 
-# A capture that's open can be split even if it no longer has a name.
-if [ -d /proc/self/fd ]; then
-  cp capture deleted
-  { rm deleted; expect_exit 0 "$PROGRAM" /dev/stdin from-deleted; } < deleted
-  diff expected out
-fi
+an_open_capture_needs_no_name() {
+  [ -d /proc/self/fd ] || return 0
+  { rm capture; expect_exit 0 "$PROGRAM" /dev/stdin jobs; } < capture
+  expect_table_of_capture
+}
 
 # A pipe has no size, and mustn't be taken for an empty capture.
-mkfifo pipe
-expect_exit 2 "$PROGRAM" pipe from-pipe
-expect_text err "it's a pipe"
-test ! -e from-pipe
-expect_exit 2 "$PROGRAM" --list pipe
-expect_exit 2 "$PROGRAM" --reprint 1 pipe from-pipe
+a_pipe_is_refused() {
+  mkfifo pipe
+  expect_exit 2 "$PROGRAM" pipe jobs
+  expect_text err "it's a pipe"
+  test ! -e jobs
+  expect_exit 2 "$PROGRAM" --list pipe
+  expect_exit 2 "$PROGRAM" --reprint 1 pipe again
+}
 
-# Nor must a file that holds more than its size says. Linux gives this one a size of 0.
-if [ -r /proc/version ]; then
-  expect_exit 2 "$PROGRAM" /proc/version from-unsized
-  test ! -e from-unsized
+# Linux gives this one a size of 0.
+a_file_that_holds_more_than_its_size_is_refused() {
+  [ -r /proc/version ] || return 0
+  expect_exit 2 "$PROGRAM" /proc/version jobs
+  test ! -e jobs
   expect_exit 2 "$PROGRAM" --list /proc/version
-fi
+}
 
-expect_exit 0 "$PROGRAM" --help
-expect_text out usage
-expect_text out --replace
+help_is_printed() {
+  expect_exit 0 "$PROGRAM" --help
+  expect_text out usage
+  expect_text out --replace
+}
+
+# The name is printed first, so the last one shows which check failed.
+check() {
+  echo "$1"
+  mkdir "$1"
+  (cd "$1"; print_capture > capture; "$1")
+}
+
+check a_capture_is_split_and_listed
+check a_private_capture_gives_private_files_in_an_empty_folder
+check a_private_capture_gives_a_private_reprint
+check a_reprint_needs_a_free_name
+check a_replaced_file_passes_on_neither_its_bytes_nor_its_permissions
+check a_replacement_obeys_the_umask
+check only_a_regular_file_is_replaced_and_never_the_capture
+check nothing_is_saved_from_inside_an_unfinished_run
+check an_empty_pick_is_refused
+check a_damaged_capture_is_reported_and_split
+check an_open_capture_needs_no_name
+check a_pipe_is_refused
+check a_file_that_holds_more_than_its_size_is_refused
+check help_is_printed
